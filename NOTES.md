@@ -1,0 +1,17 @@
+# Notes
+
+## Open questions
+- Is a full heap a failure? SPEC.md says that it "stops the run cleanly", so the command says that it
+  stopped early, makes the return trip, and exits with 0 if the heap matches.
+- Is a copy of the starting heap "stored history"? The check needs something to compare with, so one
+  copy is kept for that alone. The simulation never sees it.
+
+## Rules that must always hold
+1. After the return trip, every byte of the heap is as it was at the start, free list included, and
+   the command never says so unless it is.
+2. Allocating and freeing undo each other exactly, and each takes constant time.
+3. A block is taken back only once its contents are cleared.
+4. No two living balls ever share a block.
+5. Every bounce, split and merge is one-to-one, and loses no ball: going backwards needs no history.
+6. A full heap stops the run at a whole step, from which it can still be reversed.
+7. A hundred thousand balls run a thousand steps each way in seconds.
