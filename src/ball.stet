@@ -2,7 +2,8 @@
 import ./heap { Contents }
 
 // The number that's painted on a ball. No two on a table have the same one.
-pub type Number = u32 where it < 1 << 24
+pub type Number = u32 where it <= number_mask
+const number_mask: u32 = 0xff_ffff
 
 pub type Color = red | yellow | green | blue
 pub type Axis = across | down
@@ -23,16 +24,20 @@ pub data Ball { number: Number, color: Color, cargo: Cargo? = none }
 // A ball's position in the table's list of cells.
 pub type Cell = u32
 
+// All that a ball's motion depends on, in one byte. It's 0 for a single ball. For a merged one it
+// holds, from the lowest bit up, the fuse (4), the axis (1) and a 1.
+pub type Motion = u8
+
 // A block holds three words, from the lowest bit up:
 //
 //   0: cell (32)
-//   1: number (24), color (2)
-//   2: passenger (24), fuse (7), axis (1), or all zeros for a single ball
+//   1: number (24), color (8)
+//   2: passenger (24), motion (8)
 pub inline fn pack(cell: Cell, ball: Ball) -> Contents {
   claim unpack(result) == (cell, ball)
 
   cargo_word = match ball.cargo {
-    some(cargo) => cargo.passenger | u32(cargo.fuse) << 24 | u32(Int(cargo.axis)) << 31
+    some(cargo) => cargo.passenger | u32(cargo.fuse) << 24 | u32(Int(cargo.axis)) << 28 | 1 << 29
     none => 0
   }
 
@@ -41,23 +46,34 @@ pub inline fn pack(cell: Cell, ball: Ball) -> Contents {
 
 // Reads a block that `pack` wrote.
 pub inline fn unpack(contents: Contents) -> (Cell, Ball) {
-  [cell, own_word, cargo_word] = contents
-  cargo: Cargo? = if cargo_word == 0 {
+  motion = motion_of(contents)
+  cargo: Cargo? = if motion == 0 {
     none
   } else {
     Cargo {
-      passenger: cargo_word & 0xff_ffff,
-      axis: Axis.all[cargo_word >> 31],
-      fuse: u8((cargo_word >> 24) & 0x7f),
+      passenger: contents[2] & number_mask,
+      axis: Axis.all[(motion >> 4) & 1],
+      fuse: motion & 15,
     }
   }
 
-  (cell, Ball { number: own_word & 0xff_ffff, color: Color.all[own_word >> 24], cargo })
+  ball = Ball { number: contents[1] & number_mask, color: Color.all[color_of(contents)], cargo }
+  (cell_of(contents), ball)
+}
+
+// These work on a ball without unpacking it.
+
+pub inline fn cell_of(contents: Contents) -> Cell { contents[0] }
+pub inline fn color_of(contents: Contents) -> u8 { u8(contents[1] >> 24) }
+pub inline fn motion_of(contents: Contents) -> Motion { u8(contents[2] >> 24) }
+
+pub inline fn moved(contents: Contents, cell: Cell, motion: Motion) -> Contents {
+  [cell, contents[1], (contents[2] & number_mask) | u32(motion) << 24]
 }
 
 test "a ball is laid out as documented" {
   merged = Ball { number: 5, color: :blue, cargo: Cargo { passenger: 9, axis: :down, fuse: 14 } }
-  expect pack(77, merged) == [77, 0x0300_0005, 0x8e00_0009]
+  expect pack(77, merged) == [77, 0x0300_0005, 0x3e00_0009]
   expect pack(77, Ball { number: 5, color: :yellow }) == [77, 0x0100_0005, 0]
 }
 

@@ -24,6 +24,16 @@ pub data Square { corners: [Ball?; 4], room: Flip = both_ways }
 pub inline fn Square.forward(self) -> Square { @roll().burn().react() }
 pub inline fn Square.backward(self) -> Square { @react().unburn().roll() }
 
+pub type Direction = forward | backward
+
+pub fn Direction.opposite(self) -> Direction {
+  if self == :forward { :backward } else { :forward }
+}
+
+pub inline fn Square.stepped(self, direction: Direction) -> Square {
+  if direction == :forward { @forward() } else { @backward() }
+}
+
 // Returns what's in each corner after a flip.
 pub inline fn mirrored<T: Plain>(corners: [T; 4], flip: Flip) -> [T; 4] {
   [corners[flip], corners[flip ^ 1], corners[flip ^ 2], corners[flip ^ 3]]

@@ -3,23 +3,27 @@
 // Every ball lives in a heap block, and a cell of the table only holds that block's address. A step
 // backward visits the squares in the opposite order to a step forward, so it meets each split and
 // merge with the free list just as that one left it.
-import ./ball { Ball, Cell, pack, unpack }
-import ./heap { Address, Capacity, Full, Heap, cleared, null }
-import ./rules { Flip, Square, left_right, mirrored, top_bottom }
+part glide
+
+import masks
+
+import ./ball {
+  Axis, Ball, Cargo, Cell, Motion, cell_of, color_of, fuse_length, motion_of, moved, pack, unpack,
+}
+import ./heap { Address, Capacity, Contents, Full, Heap, cleared, null }
+import ./rules { Direction, Flip, Square, both_ways, left_right, mirrored, top_bottom }
 
 // The limit keeps every cell's number within 32 bits.
 pub type Side = Int where 1 <= it <= 65_000
 
-pub type Direction = forward | backward
-
-pub fn Direction.opposite(self) -> Direction {
-  if self == :forward { :backward } else { :forward }
-}
+// The column and row of `cells` where a step's first square begins.
+type Offset = Int where 0 <= it <= 1
 
 // How often a step used the allocator.
 pub data Traffic { splits: Int = 0, merges: Int = 0 }
 
-// `cells` goes row by row, and has a border of empty cells for the cushions.
+// `cells` goes row by row, and has a border of empty cells for the cushions. A strip of
+// padding follows, so that `glide` can always read a whole one.
 pub type World {
   pub readonly width: Side,
   pub readonly height: Side,
@@ -29,7 +33,7 @@ pub type World {
 }
 
 pub fn World.new(width: Side, height: Side, capacity: Capacity) -> World {
-  cells = List.filled((width + 2) * (height + 2), null)
+  cells = List.filled((width + 2) * (height + 2) + strip_cells, null)
   World { width, height, heap: Heap.new(capacity), time: 0, cells }
 }
 
@@ -41,10 +45,17 @@ fn World.cell_at(self, x: Int, y: Int) -> Cell {
   Cell((y + 1) * @stride() + x + 1)
 }
 
-pub fn World.ball_at(self, x: Int, y: Int) -> Ball? { @ball_in(@cells[@cell_at(x, y)]) }
+pub fn World.ball_at(self, x: Int, y: Int) -> Ball? { @ball_in(@cell_at(x, y)) }
 
-inline fn World.ball_in(self, address: Address) -> Ball? {
-  if address == null { none } else { unpack(@heap.read(address)).1 }
+inline fn World.ball_in(self, cell: Int) -> Ball? {
+  if @cells[cell] == null { none } else { unpack(@block_in(cell)).1 }
+}
+
+// A block names its ball's cell, so two balls can't share one and both pass this check.
+inline fn World.block_in(self, cell: Int) -> Contents {
+  contents = @heap.read(@cells[cell])
+  if cell_of(contents) != cell { panic("a ball's block belongs to another cell") }
+  contents
 }
 
 // Puts a new ball in an empty cell.
@@ -59,32 +70,37 @@ inline fn World.seat(edit self, cell: Cell, address: Address, ball: Ball) {
   @cells[cell] = address
 }
 
-// Takes one whole step. If a split finds the heap full, the squares that were already done are run
-// the other way, which leaves everything as it was before the call.
+// Takes one whole step. If a split finds the heap full, it leaves everything as it was.
 pub fn World.step(edit self, direction: Direction) -> Traffic fails Full {
   tested claim if fails { identical(self, old self) }
 
   offset = (if direction == :forward { @time } else { @time - 1 }) & 1
-  var squares = List<(Int, Int)>(), traffic = Traffic {}
-  for y in offset..=@height by 2 {
-    for x in offset..=@width by 2 { squares.push((x, y)) }
-  }
-
-  if direction == :backward { squares.reverse() }
-  for done, (x, y) in squares {
+  var eventful = @glide(offset, direction), traffic = Traffic {}
+  if direction == :backward { eventful.reverse() }
+  for done, (x, y) in eventful {
     @visit(x, y, direction, edit traffic) catch _ {
-      for (column, row) in reverse squares[..done] {
-        @visit(column, row, direction.opposite(), edit traffic) catch _ {
-          panic("undoing a merge needs only the block that it freed")
-        }
-      }
-
+      @take_back(offset, direction, not_reached: Set.of(eventful[done..]))
       fail Full {}
     }
   }
 
   @time += if direction == :forward { 1 } else { -1 }
   traffic
+}
+
+// Undoes part of a step, by running its squares the other way and in the opposite order.
+fn World.take_back(edit self, offset: Offset, direction: Direction, not_reached: Set<(Int, Int)>) {
+  columns = (@width - offset) / 2 + 1
+  count = columns * ((@height - offset) / 2 + 1)
+  var traffic = Traffic {}
+  for done in 0..count {
+    index = if direction == :forward { count - 1 - done } else { done }
+    (x, y) = (offset + 2 * (index % columns), offset + 2 * (index / columns))
+    if not_reached.has((x, y)) { continue }
+    @visit(x, y, direction.opposite(), edit traffic) catch _ {
+      panic("undoing a merge needs only the block that it freed")
+    }
+  }
 }
 
 // Applies the rule to the square whose top left corner is at this column and row of `cells`. It
@@ -94,13 +110,13 @@ fn World.visit(edit self, x: Int, y: Int, direction: Direction, edit traffic: Tr
   cells = [first, first + 1, first + @stride(), first + @stride() + 1]
   held = [@cells[cells[0]], @cells[cells[1]], @cells[cells[2]], @cells[cells[3]]]
   square = Square {
-    corners: [@ball_in(held[0]), @ball_in(held[1]), @ball_in(held[2]), @ball_in(held[3])],
+    corners: [@ball_in(cells[0]), @ball_in(cells[1]), @ball_in(cells[2]), @ball_in(cells[3])],
     room: @room(x, y),
   }
 
   // Each block goes where its ball rolls. That leaves at most one corner with a new ball that has
   // no block, or with a block whose ball has become a passenger.
-  next = if direction == :forward { square.forward() } else { square.backward() }
+  next = square.stepped(direction)
   var addresses = mirrored(held, if direction == :forward { square.flip() } else { next.flip() })
   for corner in 0..4 {
     if next.corners[corner] is not none and addresses[corner] == null {

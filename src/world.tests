@@ -1,4 +1,6 @@
 import random
+import sim
+import tasks
 import ./ball { Axis, Cargo, Color, fuse_length }
 import ./model { Model }
 
@@ -107,4 +109,15 @@ test "time can run backward from the start" {
   expect world.time == -41 and world.heap.bytes() != start.heap.bytes()
   for _ in 0..41 { _ = world.step(:forward) }
   expect world.state() == start.state()
+}
+
+test "a block that two balls share is noticed" {
+  sim.allow_panics(1)
+  x = each(0, 1, 3, 5)
+  expect tasks.isolated(() => {
+    var world = World.new(8, 8, 2)
+    world.place(2, 2, Ball { number: 1, color: :red })
+    world.cells[world.cell_at(x, 2)] = 0
+    _ = world.step(:forward)
+  }) fails tasks.StopReport { .. }
 }
