@@ -136,8 +136,8 @@ inline fn World.roll_crowd(edit self, first: Int, corners: u64, by_motion: [Outc
   })
 
   below = first + @stride()
-  held = mirrored([@cells[first], @cells[first + 1], @cells[below], @cells[below + 1]], flip)
-  for corner in 0..4 { @cells[@corner_cell(first, corner)] = held[corner] }
+  held = [@cells[first], @cells[first + 1], @cells[below], @cells[below + 1]]
+  for corner in 0..4 { @cells[@corner_cell(first, corner)] = held[corner ^ flip] }
   true
 }
 

@@ -9,7 +9,9 @@
 //   roll   mirrors the square, which moves its balls and bounces them. It's its own inverse.
 //   burn   advances each merged ball's fuse, round and round. `unburn` is its inverse.
 //   react  merges a pair or splits a merged ball. It's its own inverse.
-import ./ball { Axis, Ball, Cargo, fuse_length }
+part laws
+
+import ./ball { Axis, Ball, Cargo, Fuse, fuse_length }
 
 // A square's corners are numbered  0 1  so a mirror image is an exclusive or with each number.
 //                                  2 3
@@ -36,7 +38,13 @@ pub inline fn Square.stepped(self, direction: Direction) -> Square {
 
 // Returns what's in each corner after a flip.
 pub inline fn mirrored<T: Plain>(corners: [T; 4], flip: Flip) -> [T; 4] {
-  [corners[flip], corners[flip ^ 1], corners[flip ^ 2], corners[flip ^ 3]]
+  [a, b, c, d] = corners
+  match flip {
+    0 => [a, b, c, d]
+    1 => [b, a, d, c]
+    2 => [c, d, a, b]
+    else => [d, c, b, a]
+  }
 }
 
 inline fn Square.roll(self) -> Square { Square { ..self, corners: mirrored(@corners, @flip()) } }
@@ -81,15 +89,16 @@ inline fn along(axis: Axis) -> Flip {
 inline fn Square.burn(self) -> Square { @with_fuses_turned(1) }
 inline fn Square.unburn(self) -> Square { @with_fuses_turned(fuse_length - 1) }
 
-inline fn Square.with_fuses_turned(self, turns: u8) -> Square {
-  var square = self
-  for corner in 0..4 {
-    if edit square.corners[corner] is some(ball) and edit ball.cargo is some(cargo) {
-      cargo.fuse = (cargo.fuse + turns) % fuse_length
-    }
-  }
+inline fn Square.with_fuses_turned(self, turns: Fuse) -> Square {
+  [a, b, c, d] = @corners
+  corners = [turned(a, turns), turned(b, turns), turned(c, turns), turned(d, turns)]
+  Square { ..self, corners }
+}
 
-  square
+inline fn turned(corner: Ball?, turns: Fuse) -> Ball? {
+  ball = try corner
+  cargo = ball.cargo else return ball
+  Ball { ..ball, cargo: Cargo { ..cargo, fuse: (cargo.fuse + turns) % fuse_length } }
 }
 
 // Exchanges these two states, if there's nothing else in the square and no cushion:
@@ -134,51 +143,4 @@ inline fn Square.merge(self, a: Ball, at_a: Corner, b: Ball, at_b: Corner, axis:
   }
 
   Square { corners }
-}
-
-// The rule is one-to-one: each direction undoes the other, whatever is in the square.
-pub proof fn is_one_to_one(square: Square) {
-  tested claim square.forward().backward() == square
-  tested claim square.backward().forward() == square
-}
-
-// A step never loses a ball, copies one or changes its color.
-pub proof fn keeps_every_ball(square: Square, single: Ball) {
-  tested claim count_of(single, square.forward()) == count_of(single, square)
-}
-
-spec fn count_of(single: Ball, square: Square) -> Int {
-  [a, b, c, d] = square.corners
-  count_in(single, a) + count_in(single, b) + count_in(single, c) + count_in(single, d)
-}
-
-spec fn count_in(single: Ball, corner: Ball?) -> Int {
-  ball = corner else return 0
-  is_aboard = ball.cargo is some(cargo) and cargo.passenger == single.number
-  if ball.color == single.color and (ball.number == single.number or is_aboard) { 1 } else { 0 }
-}
-
-// Away from the cushions, a step keeps the momentum. Balls head into a square before the step and
-// out of it afterward, which is why the sign changes.
-pub proof fn keeps_momentum(square: Square) {
-  require square.room == both_ways
-  tested claim rightward(square.forward()) == -rightward(square)
-  tested claim downward(square.forward()) == -downward(square)
-}
-
-spec fn rightward(square: Square) -> Int {
-  [a, b, c, d] = square.corners
-  push(b, :across) + push(d, :across) - push(a, :across) - push(c, :across)
-}
-
-spec fn downward(square: Square) -> Int {
-  [a, b, c, d] = square.corners
-  push(c, :down) + push(d, :down) - push(a, :down) - push(b, :down)
-}
-
-// A ball's mass times its speed along an axis.
-spec fn push(corner: Ball?, axis: Axis) -> Int {
-  ball = corner else return 0
-  cargo = ball.cargo else return 1
-  if cargo.axis == axis { 2 } else { 0 }
 }

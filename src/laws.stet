@@ -1,0 +1,102 @@
+// What's proved of the rules, for every square that there can be.
+part of rules
+
+// The rule is one-to-one: each direction undoes the other, whatever is in the square.
+pub proof fn is_one_to_one(square: Square) {
+  claim square.forward().backward() == square
+  claim square.backward().forward() == square
+
+  roll_undoes_itself(square)
+  fuses_turn_back(square.roll())
+  react_undoes_itself(square.roll().burn())
+
+  react_undoes_itself(square)
+  fuses_turn_back(square.react())
+  roll_undoes_itself(square.react().unburn())
+}
+
+proof fn roll_undoes_itself(square: Square) {
+  claim square.roll().roll() == square
+
+  prove square.roll().flip() == square.flip() by { cases square.flip() }
+}
+
+proof fn fuses_turn_back(square: Square) {
+  claim square.burn().unburn() == square and square.unburn().burn() == square
+}
+
+proof fn react_undoes_itself(square: Square) { claim square.react().react() == square }
+
+// A step never loses a ball, copies one or changes its color.
+pub proof fn keeps_every_ball(square: Square, single: Ball) {
+  claim count_of(single, square.forward()) == count_of(single, square)
+
+  prove count_of(single, square.roll()) == count_of(single, square) by { cases square.flip() }
+
+  burn_keeps_all(square.roll(), single)
+  react_keeps_all(square.roll().burn(), single)
+}
+
+proof fn burn_keeps_all(square: Square, single: Ball) {
+  claim count_of(single, square.burn()) == count_of(single, square)
+}
+
+proof fn react_keeps_all(square: Square, single: Ball) {
+  claim count_of(single, square.react()) == count_of(single, square)
+}
+
+spec fn count_of(single: Ball, square: Square) -> Int {
+  [a, b, c, d] = square.corners
+  count_in(single, a) + count_in(single, b) + count_in(single, c) + count_in(single, d)
+}
+
+spec fn count_in(single: Ball, corner: Ball?) -> Int {
+  ball = corner else return 0
+  is_aboard = ball.cargo is some(cargo) and cargo.passenger == single.number
+  if ball.color == single.color and (ball.number == single.number or is_aboard) { 1 } else { 0 }
+}
+
+// Away from the cushions, a step keeps the momentum. Balls head into a square before the step and
+// out of it afterward, which is why the sign changes.
+pub proof fn keeps_momentum(square: Square) {
+  require square.room == both_ways
+  claim rightward(square.forward()) == -rightward(square)
+  claim downward(square.forward()) == -downward(square)
+
+  roll_keeps_momentum(square)
+  burn_keeps_momentum(square.roll())
+  react_keeps_momentum(square.roll().burn())
+}
+
+proof fn roll_keeps_momentum(square: Square) {
+  require square.room == both_ways
+  claim rightward(square.roll()) == -rightward(square) by { cases square.flip() }
+  claim downward(square.roll()) == -downward(square) by { cases square.flip() }
+}
+
+proof fn burn_keeps_momentum(square: Square) {
+  claim rightward(square.burn()) == rightward(square)
+    and downward(square.burn()) == downward(square)
+}
+
+proof fn react_keeps_momentum(square: Square) {
+  claim rightward(square.react()) == rightward(square)
+    and downward(square.react()) == downward(square)
+}
+
+spec fn rightward(square: Square) -> Int {
+  [a, b, c, d] = square.corners
+  push(b, :across) + push(d, :across) - push(a, :across) - push(c, :across)
+}
+
+spec fn downward(square: Square) -> Int {
+  [a, b, c, d] = square.corners
+  push(c, :down) + push(d, :down) - push(a, :down) - push(b, :down)
+}
+
+// A ball's mass times its speed along an axis.
+spec fn push(corner: Ball?, axis: Axis) -> Int {
+  ball = corner else return 0
+  cargo = ball.cargo else return 1
+  if cargo.axis == axis { 2 } else { 0 }
+}
