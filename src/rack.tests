@@ -1,0 +1,39 @@
+fn outline(world: World) -> List<Text> {
+  List.filled_by(world.height, y => {
+    List.filled_by(world.width, x => if world.ball_at(x, y) is none { "." } else { "o" }).join("")
+  })
+}
+
+test "the rack is a triangle, and a short last row is centered" {
+  expect outline(set_up(Plan { balls: 9, width: 5, height: 3 })) == ["..o..", ".ooo.", "ooooo"]
+  expect outline(set_up(Plan { balls: 7, width: 7, height: 5 }))
+    == [".......", "...o...", "..ooo..", "..ooo..", "......."]
+}
+
+test "every ball is racked, with numbers of its own" {
+  balls = each(1, 2, 4, 5, 100, 101, 999)
+  world = set_up(Plan { balls })
+  var racked = 0, numbers = Set<u32>()
+  for y in 0..world.height {
+    for x in 0..world.width {
+      ball = world.ball_at(x, y) else continue
+      racked += 1
+      expect numbers.add(ball.number)
+      if ball.cargo is some(cargo) { expect numbers.add(cargo.passenger) }
+    }
+  }
+
+  expect racked == balls and numbers.size <= world.heap.capacity()
+}
+
+test "the seed decides the rack" {
+  bytes = set_up(Plan { balls: 50, seed: 7 }).heap.bytes()
+  expect set_up(Plan { balls: 50, seed: 7 }).heap.bytes() == bytes
+  expect set_up(Plan { balls: 50, seed: 8 }).heap.bytes() != bytes
+}
+
+test "a rack that doesn't fit is refused" {
+  expect set_up(Plan { balls: 9, blocks: 8 }) fails :heap_too_small(9)
+  expect set_up(Plan { balls: 9, width: 4 }) fails :table_too_small(5, 3)
+  expect set_up(Plan { balls: 9, height: 2 }) fails :table_too_small(5, 3)
+}
