@@ -1,0 +1,92 @@
+// The round trip, and the check that ends it.
+import ./world { Traffic, World }
+
+pub type Stage = start | going | turning | returning | home
+
+pub data Report {
+  // There are fewer steps than were asked for only if the heap was full.
+  steps: Int,
+  traffic: Traffic,
+  heap_size: Int,
+
+  // How many bytes differed from the start, at the turning point and after the return.
+  changed_bytes: Int,
+  wrong_bytes: Int,
+}
+
+// Runs forward for this many steps or until the heap is full, and then backward for as many. It
+// shows `watch` the world after each step, and at the start, the turn and the end.
+pub fn run<E>(edit world: World, steps: Int, watch: fn(World, Stage) fails E) -> Report fails E {
+  // The verdict is true of the heap that the caller is left with.
+  claim if succeeds {
+    (result.wrong_bytes == 0) == (world.heap.bytes() == (old world).heap.bytes())
+  }
+
+  start = world.heap.bytes()  // This copy is only ever compared with.
+  var taken = 0, total = Traffic {}
+  watch(world, :start)
+  while taken < steps {
+    traffic = world.step(:forward) catch _ { break }
+    taken += 1
+    total.splits += traffic.splits
+    total.merges += traffic.merges
+    watch(world, :going)
+  }
+
+  changed_bytes = count_differences(start, world.heap.bytes())
+  watch(world, :turning)
+  for _ in 0..taken {
+    _ = world.step(:backward) catch _ {
+      panic("the way back needs no more blocks than the way out")
+    }
+
+    watch(world, :returning)
+  }
+
+  watch(world, :home)
+  wrong_bytes = count_differences(start, world.heap.bytes())
+  Report { steps: taken, traffic: total, heap_size: start.size, changed_bytes, wrong_bytes }
+}
+
+fn count_differences(before: [u8], after: [u8]) -> Int {
+  require before.size == after.size
+  claim (result == 0) == (before == after)
+
+  var count = 0
+  for at in 0..before.size {
+    invariant count >= 0 and (count == 0) == every i in 0..at { before[i] == after[i] }
+
+    count += Int(before[at] != after[at])
+  }
+
+  count
+}
+
+pub fn Report.is_restored(self) -> Bool { @wrong_bytes == 0 }
+
+pub fn Report.summary(self, steps_wanted: Int) -> Text {
+  steps = @steps.with_noun("step", "steps")
+  splits = @traffic.splits.with_noun("split", "splits")
+  merges = @traffic.merges.with_noun("merge", "merges")
+  size = @heap_size.with_commas()
+
+  var text = ""
+  if @steps < steps_wanted {
+    text.add(
+      "The heap was too full for step {(@steps + 1).with_commas()}, so the run turned back early.\n"
+    )
+  }
+
+  text.add("Forward:  {steps}, with {splits} and {merges}.\n")
+  text.add("          {@changed_bytes.with_commas()} of the heap's {size} bytes had changed.\n")
+  text.add("Backward: {steps}, by the inverse rules.\n")
+  text.add(
+    if @is_restored() {
+      "OK: all {size} bytes match the start, free list included.\n"
+    } else {
+      "MISMATCH: {@wrong_bytes.with_commas()} of {size} bytes didn't return to the start.\n"
+    }
+  )
+
+  text
+}
