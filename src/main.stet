@@ -1,8 +1,10 @@
 import cli
 import io
+import terminal
+import ./picture { Screen }
 import ./rack { BallCount, BlockCount, Plan }
-import ./trip
-import ./world { Side }
+import ./trip { Stage }
+import ./world { Side, World }
 
 type StepCount = Int where it >= 0
 
@@ -28,10 +30,28 @@ fn main() -> u8 {
     return io.report(2, "backspin: {e}")
   }
 
-  report = trip.run(edit world, steps, (_, _) => {})
-  io.write_stdout(report.summary(steps)) catch e {
+  screen = find_screen()
+  report = {
+    report = trip.run(edit world, steps, (now, stage) => show(now, stage, screen))
+    io.write_stdout(report.summary(steps))
+    report
+  } catch e {
     return io.report(3, "backspin: output was lost: {e}")
   }
 
   if report.is_restored() { 0 } else { 1 }
+}
+
+fn find_screen() -> Screen {
+  has_color = terminal.palette(:output) is not (:plain | :no_color)
+  if Terminal.size(:output) is :ok(columns, rows) {
+    Screen { columns, rows, has_color }
+  } else {
+    Screen { has_color }
+  }
+}
+
+fn show(world: World, stage: Stage, screen: Screen) {
+  if stage is :going | :returning { return }
+  io.write_stdout(picture.draw(world, stage, screen) + "\n")
 }
