@@ -1,5 +1,5 @@
 // These tests run the real main on a simulated machine.
-import server/scenarios { CommandResult, run_command }
+import server/scenarios { CommandResult, run_command, start_command }
 
 fn with_tool(scene: fn()) { scenarios.run(main, autostart: false, scene) }
 
@@ -47,5 +47,49 @@ test "options that can't work are refused" with scenarios {
 
   with_tool(() => {
     expect run_command(arguments) == CommandResult { exit_code: 2, stderr: "backspin: {message}\n" }
+  })
+}
+
+fn titles(output: Str) -> List<Str> { output.lines().filter(line => line.contains(", at step ")) }
+
+test "a plain run draws three pictures, and the last matches the first" with scenarios {
+  with_tool(() => {
+    output = run_command("-s 30").stdout
+    expect titles(output)
+      == ["The start, at step 0", "The turning point, at step 30", "Back again, at step 0"]
+    pictures = output.split_text("\n\n").map(picture => picture.cut('\n').1)
+    expect pictures[0] == pictures[2] and pictures[0] != pictures[1]
+  })
+}
+
+test "watching through a pipe prints every step as plain text" with scenarios {
+  with_tool(() => {
+    output = run_command("--watch -s 1").stdout
+    expect not output.contains("\u{1b}")
+    expect titles(output) == [
+      "The start, at step 0",
+      "Running forward, at step 1",
+      "The turning point, at step 1",
+      "Running backward, at step 0",
+      "Back again, at step 0",
+    ]
+  })
+}
+
+test "watching on a terminal draws each frame over the last, at the chosen pace" with scenarios {
+  with_tool(() => {
+    process = start_command("--watch -s 3 --delay 1s", has_terminal: true)
+    expect process.wait_for_exit(80s) is none
+    expect process.wait_for_exit(2s) == 0
+    expect process.terminal_output().count("\u{1b}[H") == 9
+    expect process.terminal_output().contains("OK: all 3,204 bytes match")
+  })
+}
+
+test "a reader that goes away ends the run quietly" with scenarios {
+  with_tool(() => {
+    process = start_command("--watch")
+    process.close_output()
+    expect process.wait_for_exit(1m) == 141 and process.stderr() == ""
   })
 }

@@ -1,0 +1,44 @@
+// Shows a round trip on standard output.
+import io
+import tasks
+import terminal
+import ./picture { Screen }
+import ./trip { Stage }
+import ./world { World }
+
+// Unless it's watching, a display only shows the start, the turning point and the end.
+pub data Display { is_watching: Bool, delay: Duration }
+
+// An animation stays on each of those three for this many frames.
+const landmark_frames = 25
+
+const go_home = "\u{1b}[H"
+const erase_line_end = "\u{1b}[K"
+const erase_below = "\u{1b}[J"
+
+pub fn Display.show(self, world: World, stage: Stage) {
+  is_landmark = stage is :start | :turning | :home
+  if not (is_landmark or @is_watching) { return }
+
+  screen = find_screen()
+  frame = picture.draw(world, stage, screen)
+  if not (@is_watching and Terminal.is_terminal(:output)) {
+    io.write_stdout(frame + "\n")
+    return
+  }
+
+  // Scrolling first keeps what was on the screen. No terminal mode is changed, so there's nothing
+  // to restore after Ctrl-C.
+  if stage == :start { io.write_stdout("\n".repeat(screen.rows)) }
+  io.write_stdout(go_home + frame.replace("\n", "{erase_line_end}\n") + erase_below)
+  _ = tasks.sleep(if is_landmark { @delay * landmark_frames } else { @delay })
+}
+
+fn find_screen() -> Screen {
+  has_color = terminal.palette(:output) is not (:plain | :no_color)
+  match Terminal.size(:output) {
+    // Erasing to the end of a line that fills the last column would erase that column too.
+    :ok(columns, rows) => Screen { columns: columns - 1, rows, has_color }
+    :unknown => Screen { has_color }
+  }
+}
