@@ -23,8 +23,17 @@ pub const both_ways = 3
 // `room` has the flips that the cushions allow, which is both of them in the open.
 pub data Square { corners: [Ball?; 4], room: Flip = both_ways }
 
-pub inline fn Square.forward(self) -> Square { @roll().burn().react() }
-pub inline fn Square.backward(self) -> Square { @react().unburn().roll() }
+pub inline fn Square.forward(self) -> Square {
+  claim never panics
+
+  @roll().burn().react()
+}
+
+pub inline fn Square.backward(self) -> Square {
+  claim never panics
+
+  @react().unburn().roll()
+}
 
 pub type Direction = forward | backward
 
