@@ -18,6 +18,7 @@ pub proof fn is_one_to_one(square: Square) {
 proof fn roll_undoes_itself(square: Square) {
   claim square.roll().roll() == square
 
+  // The second roll chooses the same mirror as the first.
   prove square.roll().flip() == square.flip() by { cases square.flip() }
 }
 
@@ -30,8 +31,6 @@ proof fn react_undoes_itself(square: Square) { claim square.react().react() == s
 // A step never loses a ball, copies one or changes its color.
 pub proof fn keeps_every_ball(square: Square, single: Ball) {
   claim count_of(single, square.forward()) == count_of(single, square)
-
-  prove count_of(single, square.roll()) == count_of(single, square) by { cases square.flip() }
 
   burn_keeps_all(square.roll(), single)
   react_keeps_all(square.roll().burn(), single)
@@ -70,8 +69,8 @@ pub proof fn keeps_momentum(square: Square) {
 
 proof fn roll_keeps_momentum(square: Square) {
   require square.room == both_ways
-  claim rightward(square.roll()) == -rightward(square) by { cases square.flip() }
-  claim downward(square.roll()) == -downward(square) by { cases square.flip() }
+  claim rightward(square.roll()) == -rightward(square)
+  claim downward(square.roll()) == -downward(square)
 }
 
 proof fn burn_keeps_momentum(square: Square) {

@@ -53,11 +53,7 @@ fn count_differences(before: [u8], after: [u8]) -> Int {
   claim (result == 0) == (before == after)
 
   var count = 0
-  for at in 0..before.size {
-    invariant count >= 0 and (count == 0) == every i in 0..at { before[i] == after[i] }
-
-    count += Int(before[at] != after[at])
-  }
+  for at in 0..before.size { count += Int(before[at] != after[at]) }
 
   count
 }
