@@ -15,3 +15,16 @@
 5. Every bounce, split and merge is one-to-one, and loses no ball: going backwards needs no history.
 6. A full heap stops the run at a whole step, from which it can still be reversed.
 7. A hundred thousand balls run a thousand steps each way in seconds.
+
+## Other rules
+- The "spawn" of SPEC.md is a split: a new ball only ever comes out of a merged one.
+- `--balls` counts the balls in the rack. About half of them start out as merged pairs, which
+  `--seed` chooses, and the same options always give the same run.
+- By default the heap has two blocks for each racked ball, so it can't fill.
+- A step stops at the first split that finds no free block, even if a merge later in that step would
+  have freed one.
+- The limits on `--balls`, `--width` and `--height` come from the bits that a block has for a ball's
+  number and its cell. `--blocks` stops at the most that the largest rack could use.
+- A table takes 4 bytes of memory for each cell, so the largest needs 17 GB.
+- If standard output isn't a terminal, `--watch` prints every frame as plain text, without pauses.
+- If the reader of a pipe goes away, the command ends quietly with 141.
