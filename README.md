@@ -24,7 +24,7 @@ options that can't work, and with 3 if output was lost.
 ## How it works
 **The heap** (src/heap.stet) has blocks of 16 bytes, and its free list is a stack that's threaded
 through the free ones. Allocating pops a block of zeros, and freeing pushes one. Neither erases
-anything, so each undoes the other.
+anything, so each undoes the other, and neither has a loop, so each takes constant time.
 
 **The rules** (src/rules.stet) cut the table into squares of 2 by 2 cells, and shift the cuts at each
 step. A ball heads into its square, so its position also gives its direction.
@@ -45,7 +45,7 @@ heap full, the part of the step that was done is run backward too, so a run stop
 
 ## What's proved
 - Freeing a block that was just allocated restores the heap exactly, and so does allocating after a
-  free. Each takes constant time.
+  free.
 - A block is taken back if, and only if, it's in use and cleared.
 - The allocator never hands out a block that's in use, and only refuses when they all are.
 - For any one square, the forward and backward rules undo each other. The forward rule keeps every

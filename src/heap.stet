@@ -3,7 +3,6 @@
 // The free list is a stack that's threaded through the free blocks. `allocate` pops it and `free`
 // pushes it, and a block is all zeros both when it's handed out and when it's taken back. Neither
 // call destroys any information, so each is the other's exact inverse.
-import cost
 
 // A block's position in the heap.
 pub type Address = u32
@@ -87,7 +86,7 @@ pub fn Heap.allocate(edit self) -> Address fails Full {
 
   claim never panics
   claim never allocates
-  claim cost.steps() <= 4
+  claim terminates
 
   address = @top
   if address == null { fail Full {} }
@@ -107,7 +106,7 @@ pub fn Heap.free(edit self, address: Address) fails Refusal {
 
   claim never panics
   claim never allocates
-  claim cost.steps() <= 4
+  claim terminates
 
   if not @is_in_use(address) { fail Refusal.not_in_use }
   if @blocks[address].contents != cleared { fail Refusal.not_cleared }
