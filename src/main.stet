@@ -2,7 +2,7 @@ import cli
 import io
 import ./display { Display }
 import ./rack { BallCount, BlockCount, Plan }
-import ./trip
+import ./trip { Report }
 import ./world { Side }
 
 type StepCount = Int where it >= 0
@@ -26,23 +26,37 @@ Options is cli.Cli {
 }
 
 fn main() -> u8 {
+  claim last command returned code and result == code
+
+  command(make_trip)
+}
+
+// The trip is a parameter so that a test can pass one that goes wrong.
+fn command(make: fn(Options) -> Report fails rack.Misfit | io.Error) -> u8 {
+  // Whenever a report is printed, the exit code gives the same verdict.
+  claim every print_report(report, _) returned _ {
+    result == if report.wrong_bytes == 0 { 0 } else { 1 }
+  } except [make]
+
   options = cli.read<Options>("backspin") catch e { return cli.report(e) }
-  report = run(options) catch e {
-    return match e {
+  {
+    report = make(options)
+    print_report(report, options.steps)
+    if report.is_restored() { 0 } else { 1 }
+  } catch e {
+    match e {
       rack.Misfit(misfit) => io.report(2, "backspin: {misfit}")
       io.Error { reason: :closed, .. } => 141  // The reader left, as with `| head`.
       io.Error(error) => io.report(3, "backspin: output was lost: {error}")
     }
   }
-
-  if report.is_restored() { 0 } else { 1 }
 }
 
-fn run(options: Options) -> trip.Report {
+fn make_trip(options: Options) -> Report {
   Options { balls, steps, blocks, width, height, seed, watch, delay } = options
   var world = rack.set_up(Plan { balls, blocks, width, height, seed })
   display = Display { is_watching: watch, delay }
-  report = trip.run(edit world, steps, (now, stage) => display.show(now, stage))
-  io.write_stdout(report.summary(steps))
-  report
+  trip.run(edit world, steps, (now, stage) => display.show(now, stage))
 }
+
+fn print_report(report: Report, steps_wanted: Int) { io.write_stdout(report.summary(steps_wanted)) }

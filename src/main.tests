@@ -37,6 +37,19 @@ test "the smallest run works" with scenarios {
   ]))
 }
 
+fn main_with_a_bad_trip() -> u8 {
+  command(options => Report { ..make_trip(options), wrong_bytes: 1 })
+}
+
+test "a mismatch is reported, and exits with 1" with scenarios {
+  (arguments, size) = each(("", "3,204"), ("--blocks 125", "2,004"))
+  scenarios.run(main_with_a_bad_trip, autostart: false, () => {
+    result = run_command(arguments)
+    expect result.exit_code == 1 and result.stderr == "" and not result.stdout.contains("OK")
+    expect result.stdout.ends_with("\nMISMATCH: 1 of {size} bytes didn't return to the start.\n")
+  })
+}
+
 test "options that can't work are refused" with scenarios {
   (arguments, message) = each(
     ("--blocks 99", "--blocks must be at least 100, since each ball needs one"),
