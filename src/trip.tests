@@ -1,3 +1,5 @@
+import sim
+import tasks
 import ./rack { Plan }
 
 test "the watcher sees each step of the way out and back" {
@@ -13,6 +15,25 @@ test "the watcher sees each step of the way out and back" {
     (:returning, 0),
     (:home, 0),
   ]
+}
+
+// Runs a busy table for this many steps each way, and is stopped if that takes over 16 KB.
+fn run_in_little_memory(steps: Int, bytes_kept_per_step: Int) -> Report {
+  tasks.isolated(limits: tasks.Limits { memory: 16 << 10 }, () => {
+    var world = rack.set_up(Plan { balls: 9, width: 6, height: 5 }), log = List<u8>()
+    run(edit world, steps, (_, stage) => if stage == :going { log.grow_by(bytes_kept_per_step, 0) })
+  })
+}
+
+test "a long trip needs no more memory than a short one" {
+  steps = each(10, 50_000)
+  report = run_in_little_memory(steps, 0)
+  expect report.steps == steps and report.is_restored() and report.traffic.merges >= steps / 20
+}
+
+test "that limit leaves no room for a log of one byte a step" {
+  sim.allow_panics(1)
+  expect run_in_little_memory(50_000, 1) fails tasks.StopReport { reason: :memory, .. }
 }
 
 type FewBalls = Int where 1 <= it <= 60
