@@ -48,13 +48,14 @@ fn pair_flip(apart: Flip) -> Flip {
   Square { corners }.flip()
 }
 
-// Steps every square that has no cushion, split or merge. Returns the top left corners of the other
-// squares that have balls, in reading order.
-simd fn World.glide(edit self, offset: Offset, direction: Direction) -> List<(Int, Int)> {
+// Steps every square that has no cushion, split or merge. Returns the other squares that have
+// balls, in reading order.
+simd fn World.glide(edit self, cuts: Cuts, direction: Direction) -> List<Int> {
   by_motion = if direction == :forward { forward_outcomes } else { backward_outcomes }
-  var eventful = List<(Int, Int)>()
-  for y in offset..=@height by 2 {
-    for x in offset..=@width by strip_cells {
+  var eventful = List<Int>()
+  for row in 0..cuts.rows() {
+    for column in 0..cuts.columns() by strip_cells / 2 {
+      (x, y) = (cuts.offset + 2 * column, cuts.offset + 2 * row)
       first = y * @stride() + x
       top = occupancy(@cells, first)
       bottom = occupancy(@cells, first + @stride())
@@ -74,7 +75,7 @@ simd fn World.glide(edit self, offset: Offset, direction: Direction) -> List<(In
         if not @roll_crowd(first + bit, corners, by_motion) { left_over |= u64(1) << bit }
       })
 
-      each_bit(left_over, bit => eventful.push((x + bit, y)))
+      each_bit(left_over, bit => eventful.push(row * cuts.columns() + column + bit / 2))
     }
   }
 
@@ -102,12 +103,12 @@ inline fn each_bit(mask: u64, visit: fn(Int)) {
 
 // Moves a square's only ball. If that would split it, returns false and changes nothing.
 inline fn World.roll_alone(edit self, first: Int, corner: Int, by_motion: [Outcome; 256]) -> Bool {
-  from = @corner_cell(first, corner)
+  from = corner_cell(first, @stride(), corner)
   contents = @block_in(from)
   outcome = by_motion[motion_of(contents)]
   if outcome.splits { return false }
 
-  to = @corner_cell(first, corner ^ outcome.flip)
+  to = corner_cell(first, @stride(), corner ^ outcome.flip)
   address = replace(edit @cells[from], null)
   @cells[to] = address
   @heap.write(address, moved(contents, Cell(to), outcome.motion))
@@ -120,8 +121,8 @@ inline fn World.roll_crowd(edit self, first: Int, corners: u64, by_motion: [Outc
   var flip = both_ways
   if corners.count_ones() == 2 {
     (one, other) = (corners.trailing_zeros(), corners.bit_width() - 1)
-    a = @block_in(@corner_cell(first, one))
-    b = @block_in(@corner_cell(first, other))
+    a = @block_in(corner_cell(first, @stride(), one))
+    b = @block_in(corner_cell(first, @stride(), other))
     are_single = (motion_of(a) | motion_of(b)) == 0
     apart = one ^ other
     if are_single & (apart != both_ways) & (color_of(a) == color_of(b)) { return false }
@@ -129,18 +130,17 @@ inline fn World.roll_crowd(edit self, first: Int, corners: u64, by_motion: [Outc
   }
 
   each_bit(corners, corner => {
-    from = @corner_cell(first, corner)
+    from = corner_cell(first, @stride(), corner)
     contents = @block_in(from)
-    to = Cell(@corner_cell(first, corner ^ flip))
+    to = Cell(corner_cell(first, @stride(), corner ^ flip))
     @heap.write(@cells[from], moved(contents, to, by_motion[motion_of(contents)].motion))
   })
 
   below = first + @stride()
   held = [@cells[first], @cells[first + 1], @cells[below], @cells[below + 1]]
-  for corner in 0..4 { @cells[@corner_cell(first, corner)] = held[corner ^ flip] }
-  true
-}
+  for corner in 0..4 {
+    @cells[corner_cell(first, @stride(), corner)] = held[corner ^ flip]
+  }
 
-inline fn World.corner_cell(self, first: Int, corner: Int) -> Int {
-  first + (corner & 1) + (corner >> 1) * @stride()
+  true
 }

@@ -1,9 +1,9 @@
 import cli
 import io
+import ./cuts { Side }
 import ./display { Display }
 import ./rack { BallCount, BlockCount, Plan }
 import ./trip { Report }
-import ./world { Side }
 
 type StepCount = Int where it >= 0
 

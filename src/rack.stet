@@ -1,7 +1,8 @@
 // The starting position: a triangle of balls in the middle of the table, in four colored bands.
 import random
 import ./ball { Axis, Ball, Cargo, Color, fuse_length }
-import ./world { Side, World }
+import ./cuts { Side }
+import ./world { World }
 
 // A racked ball may be a merged pair, and a block has 24 bits for a ball's number.
 const max_balls = 8_000_000

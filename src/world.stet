@@ -10,14 +10,9 @@ import masks
 import ./ball {
   Axis, Ball, Cargo, Cell, Motion, cell_of, color_of, fuse_length, motion_of, moved, pack, unpack,
 }
+import ./cuts { Cuts, Side, Site, corner_cell }
 import ./heap { Address, Capacity, Contents, Full, Heap, cleared, null }
-import ./rules { Direction, Flip, Square, both_ways, left_right, mirrored, top_bottom }
-
-// The limit keeps every cell's number within 32 bits.
-pub type Side = Int where 1 <= it <= 65_000
-
-// The column and row of `cells` where a step's first square begins.
-type Offset = Int where 0 <= it <= 1
+import ./rules { Direction, Flip, Square, both_ways, mirrored }
 
 // How often a step used the allocator.
 pub data Traffic { splits: Int = 0, merges: Int = 0 }
@@ -74,12 +69,12 @@ inline fn World.seat(edit self, cell: Cell, address: Address, ball: Ball) {
 pub fn World.step(edit self, direction: Direction) -> Traffic fails Full {
   tested claim if fails { identical(self, old self) }
 
-  offset = (if direction == :forward { @time } else { @time - 1 }) & 1
-  var eventful = @glide(offset, direction), traffic = Traffic {}
+  cuts = @next_cuts(direction)
+  var eventful = @glide(cuts, direction), traffic = Traffic {}
   if direction == :backward { eventful.reverse() }
-  for done, (x, y) in eventful {
-    @visit(x, y, direction, edit traffic) catch _ {
-      @take_back(offset, direction, not_reached: Set.of(eventful[done..]))
+  for done, index in eventful {
+    @visit(cuts.site(index), direction, edit traffic) catch _ {
+      @take_back(cuts, direction, not_reached: Set.of(eventful[done..]))
       fail Full {}
     }
   }
@@ -88,30 +83,32 @@ pub fn World.step(edit self, direction: Direction) -> Traffic fails Full {
   traffic
 }
 
+// A step backward has the same cuts as the step forward that it undoes.
+fn World.next_cuts(self, direction: Direction) -> Cuts {
+  offset = (@time & 1) ^ Int(direction == :backward)
+  Cuts { width: @width, height: @height, offset }
+}
+
 // Undoes part of a step, by running its squares the other way and in the opposite order.
-fn World.take_back(edit self, offset: Offset, direction: Direction, not_reached: Set<(Int, Int)>) {
-  columns = (@width - offset) / 2 + 1
-  count = columns * ((@height - offset) / 2 + 1)
+fn World.take_back(edit self, cuts: Cuts, direction: Direction, not_reached: Set<Int>) {
   var traffic = Traffic {}
-  for done in 0..count {
-    index = if direction == :forward { count - 1 - done } else { done }
-    (x, y) = (offset + 2 * (index % columns), offset + 2 * (index / columns))
-    if not_reached.has((x, y)) { continue }
-    @visit(x, y, direction.opposite(), edit traffic) catch _ {
+  for done in 0..cuts.count() {
+    index = if direction == :forward { cuts.count() - 1 - done } else { done }
+    if not_reached.has(index) { continue }
+    @visit(cuts.site(index), direction.opposite(), edit traffic) catch _ {
       panic("undoing a merge needs only the block that it freed")
     }
   }
 }
 
-// Applies the rule to the square whose top left corner is at this column and row of `cells`. It
-// changes nothing if it fails.
-fn World.visit(edit self, x: Int, y: Int, direction: Direction, edit traffic: Traffic) fails Full {
-  first = y * @stride() + x
+// Applies the rule to one square. It changes nothing if it fails.
+fn World.visit(edit self, site: Site, direction: Direction, edit traffic: Traffic) fails Full {
+  first = site.first
   cells = [first, first + 1, first + @stride(), first + @stride() + 1]
   held = [@cells[cells[0]], @cells[cells[1]], @cells[cells[2]], @cells[cells[3]]]
   square = Square {
     corners: [@ball_in(cells[0]), @ball_in(cells[1]), @ball_in(cells[2]), @ball_in(cells[3])],
-    room: @room(x, y),
+    room: site.room,
   }
 
   // Each block goes where its ball rolls. That leaves at most one corner with a new ball that has
@@ -135,8 +132,4 @@ fn World.visit(edit self, x: Int, y: Int, direction: Direction, edit traffic: Tr
       none => @cells[cells[corner]] = null
     }
   }
-}
-
-inline fn World.room(self, x: Int, y: Int) -> Flip {
-  (if 0 < x < @width { left_right } else { 0 }) | (if 0 < y < @height { top_bottom } else { 0 })
 }

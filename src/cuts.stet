@@ -1,0 +1,135 @@
+// How a step cuts the table into squares of 2 by 2 cells.
+//
+// Cells are numbered row by row, and include a border for the cushions. Squares are numbered in
+// reading order.
+import ./rules { Flip, both_ways, left_right, top_bottom }
+
+// The limit keeps every cell's number within 32 bits.
+pub type Side = Int where 1 <= it <= 65_000
+
+// The column and row where the first square begins.
+pub type Offset = Int where 0 <= it <= 1
+
+pub data Cuts { width: Side, height: Side, offset: Offset }
+
+pub inline fn Cuts.stride(self) -> Int { @width + 2 }
+pub inline fn Cuts.columns(self) -> Int { (@width - @offset) / 2 + 1 }
+pub inline fn Cuts.rows(self) -> Int { (@height - @offset) / 2 + 1 }
+
+pub inline fn Cuts.count(self) -> Size {
+  claim 0 < result <= 1 << 30
+
+  @columns() * @rows()
+}
+
+// Where a square is: its top left cell, and the flips that the cushions allow.
+pub data Site { first: Size, room: Flip }
+
+pub fn Cuts.site(self, index: Int) -> Site {
+  require 0 <= index < @count()
+  claim never panics
+
+  x = @offset + 2 * (index % @columns())
+  y = @offset + 2 * (index / @columns())
+  across = if 0 < x < @width { left_right } else { 0 }
+  down = if 0 < y < @height { top_bottom } else { 0 }
+  Site { first: y * @stride() + x, room: across | down }
+}
+
+pub inline fn corner_cell(first: Int, stride: Int, corner: Int) -> Int {
+  first + (corner & 1) + (corner >> 1) * stride
+}
+
+pub spec fn is_in_square(cell: Int, first: Int, stride: Int) -> Bool {
+  cell == first or cell == first + 1 or cell == first + stride or cell == first + stride + 1
+}
+
+// True of the cells inside the cushions.
+pub spec fn is_on_table(cell: Int, width: Side, height: Side) -> Bool {
+  opaque
+  1 <= cell % (width + 2) <= width and 1 <= cell / (width + 2) <= height
+}
+
+// A square is within the border, and no flip that it allows can take a ball off the table.
+pub spec fn Site.fits(self, width: Side, height: Side) -> Bool {
+  below = @first + width + 2
+  (a, b) = (is_on_table(@first, width, height), is_on_table(@first + 1, width, height))
+  (c, d) = (is_on_table(below, width, height), is_on_table(below + 1, width, height))
+  below + 1 < (width + 2) * (height + 2)
+    and (@room != left_right or (a == b and c == d))
+    and (@room != top_bottom or (a == c and b == d))
+    and (@room != both_ways or (a and b and c and d))
+}
+
+pub proof fn every_square_fits(cuts: Cuts, index: Int) {
+  require 0 <= index < cuts.count()
+  claim cuts.site(index).fits(cuts.width, cuts.height)
+
+  (x, y) = cuts.corner(index)
+  has_position(cuts, x, y)
+  has_position(cuts, x + 1, y)
+  has_position(cuts, x, y + 1)
+  has_position(cuts, x + 1, y + 1)
+}
+
+pub proof fn squares_do_not_overlap(cuts: Cuts, index: Int, cell: Int) {
+  require 0 <= index < cuts.count(), is_in_square(cell, cuts.site(index).first, cuts.stride())
+  claim cuts.square_of(cell) == index
+
+  (x, y) = cuts.corner(index)
+  has_position(cuts, x, y)
+  has_position(cuts, x + 1, y)
+  has_position(cuts, x, y + 1)
+  has_position(cuts, x + 1, y + 1)
+}
+
+pub proof fn squares_cover_the_table(cuts: Cuts, cell: Int) {
+  require is_on_table(cell, cuts.width, cuts.height)
+  claim 0 <= cuts.square_of(cell) < cuts.count()
+  claim is_in_square(cell, cuts.site(cuts.square_of(cell)).first, cuts.stride())
+
+  column = (cell % cuts.stride() - cuts.offset) / 2
+  row = (cell / cuts.stride() - cuts.offset) / 2
+  site_is_at(cuts, column, row)
+}
+
+pub proof fn site_is_at(cuts: Cuts, column: Int, row: Int) {
+  require 0 <= column < cuts.columns(), 0 <= row < cuts.rows()
+
+  spec index = row * cuts.columns() + column
+  spec x = cuts.offset + 2 * column
+  spec y = cuts.offset + 2 * row
+  claim 0 <= index < cuts.count()
+  claim cuts.site(index).first == y * cuts.stride() + x
+  claim (cuts.site(index).room == both_ways) == (0 < x < cuts.width and 0 < y < cuts.height)
+}
+
+pub spec fn Cuts.square_of(self, cell: Int) -> Int {
+  opaque
+  (cell / @stride() - @offset) / 2 * @columns() + (cell % @stride() - @offset) / 2
+}
+
+spec fn Cuts.corner(self, index: Int) -> (Int, Int) {
+  require 0 <= index < @count()
+  claim 0 <= result.0 <= @width and 0 <= result.1 <= @height
+
+  (@offset + 2 * (index % @columns()), @offset + 2 * (index / @columns()))
+}
+
+proof fn has_position(cuts: Cuts, x: Int, y: Int) {
+  require 0 <= x < cuts.stride(), 0 <= y < cuts.height + 2
+
+  spec cell = y * cuts.stride() + x
+  claim cell % cuts.stride() == x and cell / cuts.stride() == y
+  claim cell < (cuts.width + 2) * (cuts.height + 2)
+  claim is_on_table(cell, cuts.width, cuts.height)
+    == (1 <= x <= cuts.width and 1 <= y <= cuts.height)
+}
+
+test "squares are numbered in reading order, and have no room at a cushion" {
+  cuts = Cuts { width: 4, height: 3, offset: 0 }
+  expect List
+      .filled_by(cuts.count(), index => cuts.site(index))
+      .map(site => (site.first, site.room))
+    == [(0, 0), (2, left_right), (4, 0), (12, top_bottom), (14, both_ways), (16, top_bottom)]
+}
