@@ -34,7 +34,7 @@ pub type Motion = u8
 //   1: number (24), color (8)
 //   2: passenger (24), motion (8)
 pub inline fn pack(cell: Cell, ball: Ball) -> Contents {
-  claim unpack(result) == (cell, ball)
+  claim is_packed(result) and cell_of(result) == cell and ball_of(result) == ball
 
   cargo_word = match ball.cargo {
     some(cargo) => cargo.passenger | u32(cargo.fuse) << 24 | u32(Int(cargo.axis)) << 28 | 1 << 29
@@ -46,6 +46,8 @@ pub inline fn pack(cell: Cell, ball: Ball) -> Contents {
 
 // Reads a block that `pack` wrote.
 pub inline fn unpack(contents: Contents) -> (Cell, Ball) {
+  claim if is_packed(contents) { result == (cell_of(contents), ball_of(contents)) }
+
   motion = motion_of(contents)
   cargo: Cargo? = if motion == 0 {
     none
@@ -59,6 +61,38 @@ pub inline fn unpack(contents: Contents) -> (Cell, Ball) {
 
   ball = Ball { number: contents[1] & number_mask, color: Color.all[color_of(contents)], cargo }
   (cell_of(contents), ball)
+}
+
+// True of exactly the blocks that `pack` writes.
+pub spec fn is_packed(contents: Contents) -> Bool {
+  motion = motion_of(contents)
+  passenger = contents[2] & number_mask
+  is_merged =
+    motion >> 5 == 1 and motion & 15 < fuse_length and contents[1] & number_mask < passenger
+
+  color_of(contents) < 4 and (contents[2] == 0 or is_merged)
+}
+
+// The ball in a block that `is_packed`.
+pub spec fn ball_of(contents: Contents) -> Ball {
+  opaque
+  ball = Ball { number: contents[1] & number_mask, color: Color.all[color_of(contents) & 3] }
+  motion = motion_of(contents)
+  if motion == 0 or not is_packed(contents) { return ball }
+
+  axis = Axis.all[(motion >> 4) & 1]
+  Ball { ..ball, cargo: Cargo { passenger: contents[2] & number_mask, axis, fuse: motion & 15 } }
+}
+
+// Packing and unpacking undo each other, so a block has no spare bits that could drift, or that
+// could hide a history.
+pub proof fn packing_loses_nothing(cell: Cell, ball: Ball) {
+  claim unpack(pack(cell, ball)) == (cell, ball)
+}
+
+pub proof fn unpacking_loses_nothing(contents: Contents) {
+  require is_packed(contents)
+  claim pack(cell_of(contents), ball_of(contents)) == contents
 }
 
 // These work on a ball without unpacking it.

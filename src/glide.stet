@@ -15,6 +15,22 @@ const forward_outcomes: [Outcome; 256] = outcomes(:forward)
 const backward_outcomes: [Outcome; 256] = outcomes(:backward)
 const pair_flips: [Flip; 4] = [0, pair_flip(1), pair_flip(2), pair_flip(3)]
 
+inline fn outcome_of(contents: Contents, direction: Direction) -> Outcome {
+  motion = motion_of(contents)
+  if direction == :forward { forward_outcomes[motion] } else { backward_outcomes[motion] }
+}
+
+// The tables were made from a few sample balls, but they're right for every ball.
+pub proof fn outcome_is_right(contents: Contents, direction: Direction, to: Cell) {
+  require is_packed(contents)
+
+  spec outcome = outcome_of(contents, direction)
+  spec next = moved(contents, to, outcome.motion)
+  claim outcome.flip == heading(ball_of(contents))
+  claim outcome.splits == is_due(ball_of(contents), direction)
+  claim is_packed(next) and ball_of(next) == aged(ball_of(contents), direction)
+}
+
 fn outcomes(direction: Direction) -> [Outcome; 256] {
   var balls: List<Ball> = [Ball { number: 0, color: :red }], by_motion = [Outcome {}; 256]
   for axis in Axis.all {
@@ -51,7 +67,6 @@ fn pair_flip(apart: Flip) -> Flip {
 // Steps every square that has no cushion, split or merge. Returns the other squares that have
 // balls, in reading order.
 simd fn World.glide(edit self, cuts: Cuts, direction: Direction) -> List<Int> {
-  by_motion = if direction == :forward { forward_outcomes } else { backward_outcomes }
   var eventful = List<Int>()
   for row in 0..cuts.rows() {
     for column in 0..cuts.columns() by strip_cells / 2 {
@@ -67,12 +82,12 @@ simd fn World.glide(edit self, cuts: Cuts, direction: Direction) -> List<Int> {
       var left_over = occupied & ~open
       each_bit(open & occupied & ~crowded, bit => {
         corner = Int(((b | d) >> bit) & 1) | Int(((c | d) >> bit) & 1) << 1
-        if not @roll_alone(first + bit, corner, by_motion) { left_over |= u64(1) << bit }
+        if not @roll_alone(first + bit, corner, direction) { left_over |= u64(1) << bit }
       })
 
       each_bit(open & crowded, bit => {
         corners = ((top >> bit) & 3) | ((bottom >> bit) & 3) << 2
-        if not @roll_crowd(first + bit, corners, by_motion) { left_over |= u64(1) << bit }
+        if not @roll_crowd(first + bit, corners, direction) { left_over |= u64(1) << bit }
       })
 
       each_bit(left_over, bit => eventful.push(row * cuts.columns() + column + bit / 2))
@@ -102,10 +117,10 @@ inline fn each_bit(mask: u64, visit: fn(Int)) {
 }
 
 // Moves a square's only ball. If that would split it, returns false and changes nothing.
-inline fn World.roll_alone(edit self, first: Int, corner: Int, by_motion: [Outcome; 256]) -> Bool {
+inline fn World.roll_alone(edit self, first: Int, corner: Int, direction: Direction) -> Bool {
   from = corner_cell(first, @stride(), corner)
   contents = @block_in(from)
-  outcome = by_motion[motion_of(contents)]
+  outcome = outcome_of(contents, direction)
   if outcome.splits { return false }
 
   to = corner_cell(first, @stride(), corner ^ outcome.flip)
@@ -117,7 +132,7 @@ inline fn World.roll_alone(edit self, first: Int, corner: Int, by_motion: [Outco
 
 // Moves two or more balls, given a bit for each corner that has one. If they would merge, returns
 // false and changes nothing.
-inline fn World.roll_crowd(edit self, first: Int, corners: u64, by_motion: [Outcome; 256]) -> Bool {
+inline fn World.roll_crowd(edit self, first: Int, corners: u64, direction: Direction) -> Bool {
   var flip = both_ways
   if corners.count_ones() == 2 {
     (one, other) = (corners.trailing_zeros(), corners.bit_width() - 1)
@@ -133,7 +148,7 @@ inline fn World.roll_crowd(edit self, first: Int, corners: u64, by_motion: [Outc
     from = corner_cell(first, @stride(), corner)
     contents = @block_in(from)
     to = Cell(corner_cell(first, @stride(), corner ^ flip))
-    @heap.write(@cells[from], moved(contents, to, by_motion[motion_of(contents)].motion))
+    @heap.write(@cells[from], moved(contents, to, outcome_of(contents, direction).motion))
   })
 
   below = first + @stride()

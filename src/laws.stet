@@ -28,6 +28,47 @@ proof fn fuses_turn_back(square: Square) {
 
 proof fn react_undoes_itself(square: Square) { claim square.react().react() == square }
 
+// A square is calm if nothing in it merges or splits.
+pub spec fn Square.is_calm(self, direction: Direction) -> Bool {
+  match @corners {
+    [some(ball), none, none, none]
+      | [none, some(ball), none, none]
+      | [none, none, some(ball), none]
+      | [none, none, none, some(ball)] => not is_due(ball, direction)
+    [some(a), some(b), none, none]
+      | [none, none, some(a), some(b)]
+      | [some(a), none, some(b), none]
+      | [none, some(a), none, some(b)] => not are_single(a, b) or a.color != b.color
+    else => true
+  }
+}
+
+// True if the ball would split in this step, were it alone in the open.
+pub spec fn is_due(ball: Ball, direction: Direction) -> Bool {
+  ball.cargo is some(cargo)
+    and cargo.fuse == if direction == :forward { fuse_length - 1 } else { 0 }
+}
+
+// The same ball, a step later or earlier.
+pub spec fn aged(corner: Ball?, direction: Direction) -> Ball? {
+  turned(corner, if direction == :forward { 1 } else { fuse_length - 1 })
+}
+
+// In a calm square, the balls only roll and age. The fast path relies on this.
+pub proof fn calm_square_only_rolls(square: Square, direction: Direction) {
+  require square.is_calm(direction)
+
+  spec rolled = mirrored(square.corners, square.flip())
+  claim every k in 0..4 {
+    square.stepped(direction).corners[k] == aged(rolled[k], direction)
+  }
+
+  claim square.stepped(direction).room == square.room
+  claim square.stepped(direction).flip() == square.flip()
+
+  cases direction, square.flip()
+}
+
 // A step never loses a ball, copies one or changes its color.
 pub proof fn keeps_every_ball(square: Square, single: Ball) {
   claim count_of(single, square.forward()) == count_of(single, square)

@@ -8,11 +8,12 @@ part glide
 import masks
 
 import ./ball {
-  Axis, Ball, Cargo, Cell, Motion, cell_of, color_of, fuse_length, motion_of, moved, pack, unpack,
+  Axis, Ball, Cargo, Cell, Motion, ball_of, cell_of, color_of, fuse_length, is_packed, motion_of,
+  moved, pack, unpack,
 }
 import ./cuts { Cuts, Side, Site, corner_cell }
 import ./heap { Address, Capacity, Contents, Full, Heap, cleared, null }
-import ./rules { Direction, Flip, Square, both_ways, mirrored }
+import ./rules { Direction, Flip, Square, aged, both_ways, heading, is_due, mirrored }
 
 // How often a step used the allocator.
 pub data Traffic { splits: Int = 0, merges: Int = 0 }
