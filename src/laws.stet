@@ -28,6 +28,39 @@ proof fn fuses_turn_back(square: Square) {
 
 proof fn react_undoes_itself(square: Square) { claim square.react().react() == square }
 
+// How the balls roll in a step. Going backward, they roll last.
+pub spec fn Square.flip_going(self, direction: Direction) -> Flip {
+  opaque
+  if direction == :forward { @flip() } else { @backward().flip() }
+}
+
+pub spec fn Square.filled(self) -> [Bool; 4] {
+  [a, b, c, d] = @corners
+  [a is not none, b is not none, c is not none, d is not none]
+}
+
+// The step back rolls the balls by the same mirror, so it takes their blocks back too.
+pub proof fn step_is_undone(square: Square, direction: Direction) {
+  spec (next, back) = (square.stepped(direction), direction.opposite())
+  claim next.stepped(back) == square and next.flip_going(back) == square.flip_going(direction)
+
+  is_one_to_one(square)
+}
+
+// Apart from rolling, a step fills or empties at most one corner, and only in the open.
+pub proof fn changes_one_corner(square: Square, direction: Direction) {
+  spec (next, flip) = (square.stepped(direction), square.flip_going(direction))
+  claim next.room == square.room and flip & square.room == flip
+  claim differences(mirrored(square.filled(), flip), next.filled())
+    <= if square.room == both_ways { 1 } else { 0 }
+
+  cases direction, flip
+}
+
+spec fn differences(a: [Bool; 4], b: [Bool; 4]) -> Int {
+  Int(a[0] != b[0]) + Int(a[1] != b[1]) + Int(a[2] != b[2]) + Int(a[3] != b[3])
+}
+
 // A square is calm if nothing in it merges or splits.
 pub spec fn Square.is_calm(self, direction: Direction) -> Bool {
   match @corners {
@@ -64,7 +97,7 @@ pub proof fn calm_square_only_rolls(square: Square, direction: Direction) {
   }
 
   claim square.stepped(direction).room == square.room
-  claim square.stepped(direction).flip() == square.flip()
+  claim square.flip_going(direction) == square.flip()
 
   cases direction, square.flip()
 }
