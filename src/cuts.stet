@@ -37,7 +37,18 @@ pub fn Cuts.site(self, index: Int) -> Site {
 }
 
 pub inline fn corner_cell(first: Int, stride: Int, corner: Int) -> Int {
+  claim if 0 <= corner < 4 { result == cell_at_corner(first, stride, corner) }
+
   first + (corner & 1) + (corner >> 1) * stride
+}
+
+pub spec fn cell_at_corner(first: Int, stride: Int, k: Int) -> Int {
+  match k {
+    0 => first
+    1 => first + 1
+    2 => first + stride
+    else => first + stride + 1
+  }
 }
 
 pub spec fn is_in_square(cell: Int, first: Int, stride: Int) -> Bool {
@@ -72,7 +83,26 @@ pub proof fn every_square_fits(cuts: Cuts, index: Int) {
   has_position(cuts, x + 1, y + 1)
 }
 
-pub proof fn squares_do_not_overlap(cuts: Cuts, index: Int, cell: Int) {
+pub spec fn Site.is_apart_from(self, other: Site, stride: Int) -> Bool {
+  every k in 0..4 {
+    not is_in_square(cell_at_corner(@first, stride, k), other.first, stride)
+  }
+}
+
+pub proof fn squares_are_apart(cuts: Cuts, one: Int, other: Int) {
+  require 0 <= one < cuts.count(), 0 <= other < cuts.count(), one != other
+  claim cuts.site(other).is_apart_from(cuts.site(one), cuts.stride()) by {
+    prove every k in 0..4 {
+      cell = cell_at_corner(cuts.site(other).first, cuts.stride(), k)
+      not is_in_square(cell, cuts.site(one).first, cuts.stride())
+    } by {
+      cell_has_one_square(cuts, other, cell_at_corner(cuts.site(other).first, cuts.stride(), k))
+      cell_has_one_square(cuts, one, cell_at_corner(cuts.site(other).first, cuts.stride(), k))
+    }
+  }
+}
+
+proof fn cell_has_one_square(cuts: Cuts, index: Int, cell: Int) {
   require 0 <= index < cuts.count(), is_in_square(cell, cuts.site(index).first, cuts.stride())
   claim cuts.square_of(cell) == index
 

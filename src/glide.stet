@@ -3,7 +3,8 @@
 part of world
 
 // A strip is 32 squares side by side. In a strip's mask, a square is the bit of its left column.
-const strip_cells = 64
+const strip_squares = 32
+const strip_cells = 2 * strip_squares
 const left_columns: u64 = 0x5555_5555_5555_5555
 
 // What one step does to a ball of some motion that's alone in the open. `motion` is right for a
@@ -64,98 +65,381 @@ fn pair_flip(apart: Flip) -> Flip {
   Square { corners }.flip()
 }
 
+proof fn pair_is_right(
+  square: Square,
+  one: Int,
+  a: Contents,
+  other: Int,
+  b: Contents,
+  direction: Direction,
+) {
+  require 0 <= one < other < 4, is_packed(a), is_packed(b), square.room == both_ways
+  require every k in 0..4 {
+    square.corners[k] == if k == one { ball_of(a) } else if k == other { ball_of(b) } else { none }
+  }
+
+  spec are_single = (motion_of(a) | motion_of(b)) == 0
+  claim square.flip() == if are_single { pair_flips[one ^ other] } else { both_ways }
+  claim square.is_calm(direction)
+    != (are_single and one ^ other != both_ways and color_of(a) == color_of(b))
+
+  cases one, other
+}
+
 // Steps every square that has no cushion, split or merge. Returns the other squares that have
 // balls, in reading order.
 simd fn World.glide(edit self, cuts: Cuts, direction: Direction) -> List<Int> {
+  spec start = (old self).layout(cuts)
+  proved require @is_cut_by(cuts)
+  claim @is_like(old self) and has_glided(@layout(cuts), start, direction, cuts.count(), result)
+  claim never panics
+
   var eventful = List<Int>()
   for row in 0..cuts.rows() {
-    for column in 0..cuts.columns() by strip_cells / 2 {
-      (x, y) = (cuts.offset + 2 * column, cuts.offset + 2 * row)
-      first = y * @stride() + x
-      top = occupancy(@cells, first)
-      bottom = occupancy(@cells, first + @stride())
-      (a, b, c, d) = (top, top >> 1, bottom, bottom >> 1)
-      occupied = (a | b | c | d) & squares_before(@width + 1 - x)
-      crowded = (a & b) | (c & d) | ((a | b) & (c | d))
-      open = if 0 < y < @height { squares_before(@width - x) & ~u64(Int(x == 0)) } else { 0 }
+    invariant @is_like(old self)
+    invariant has_glided(@layout(cuts), start, direction, row * cuts.columns(), eventful)
 
-      var left_over = occupied & ~open
-      each_bit(open & occupied & ~crowded, bit => {
-        corner = Int(((b | d) >> bit) & 1) | Int(((c | d) >> bit) & 1) << 1
-        if not @roll_alone(first + bit, corner, direction) { left_over |= u64(1) << bit }
-      })
+    var column = 0
+    while column < cuts.columns() {
+      invariant 0 <= column <= cuts.columns() and @is_like(old self)
+      invariant has_glided(@layout(cuts), start, direction, row * cuts.columns() + column, eventful)
 
-      each_bit(open & crowded, bit => {
-        corners = ((top >> bit) & 3) | ((bottom >> bit) & 3) << 2
-        if not @roll_crowd(first + bit, corners, direction) { left_over |= u64(1) << bit }
-      })
+      strip = @survey(cuts, column, row)
+      var waiting = strip.occupied
+      proof empty_squares_glide(self, strip, direction)
+      @roll_each(strip, are_crowded: false, direction, edit waiting)
+      @roll_each(strip, are_crowded: true, direction, edit waiting)
 
-      each_bit(left_over, bit => eventful.push(row * cuts.columns() + column + bit / 2))
+      spec listed = eventful
+      list_squares(edit eventful, strip.index, waiting)
+      proof strip_is_done(self, start, strip, direction, waiting, listed, eventful)
+      column += strip.size
     }
   }
 
   eventful
 }
 
+// Rolls the strip's open squares that have one ball, or those that have more, and takes each one
+// that it could roll out of `waiting`.
+inline fn World.roll_each(
+  edit self,
+  strip: Strip,
+  are_crowded: Bool,
+  direction: Direction,
+  edit waiting: u64,
+) {
+  proved require @is_gliding(strip, direction, waiting)
+  claim @is_gliding(strip, direction, waiting) and @is_like(old self)
+  claim never panics
+
+  kind = if are_crowded { strip.crowded() } else { ~strip.crowded() }
+  for bit in SetBits { mask: waiting & strip.open & kind } {
+    invariant @is_gliding(strip, direction, waiting) and @is_like(old self)
+    invariant every k in 0..64 {
+      if has_bit(_rest.mask, k) {
+        has_bit(waiting, k)
+          and has_bit(strip.open, k)
+          and has_bit(strip.crowded(), k) == are_crowded
+      }
+    }
+
+    spec before = self
+    proof square_is_waiting(self, strip, direction, waiting, bit)
+    proof strip.counts_right(bit)
+    has_rolled = if are_crowded {
+      @roll_crowd(strip.first + bit, strip.corners(bit), direction)
+    } else {
+      @roll_alone(strip.first + bit, strip.lone_corner(bit), direction)
+    }
+
+    if has_rolled {
+      proof square_has_glided(before, self, strip, direction, waiting, bit)
+      waiting = without_bit(waiting, bit)
+    }
+  }
+}
+
+// Adds the number of each square in a strip's mask.
+inline fn list_squares(edit squares: List<Int>, index: Size, mask: u64) {
+  proved require squares.size <= index < 1 << 30, has_only_squares(mask, strip_squares)
+  claim lists(squares, old squares, index, mask)
+  claim never panics
+
+  spec var from = 0
+  for bit in SetBits { mask } {
+    invariant 0 <= from <= 64 and squares.size <= index + (from + 1) / 2
+    invariant every k in 0..64 { has_bit(_rest.mask, k) == (has_bit(mask, k) and k >= from) }
+    invariant lists_below(squares, old squares, index, mask, from)
+
+    squares.push(index + bit / 2)
+    spec from = bit + 1
+  }
+}
+
+// Where a strip's balls were before any of them rolled.
+data Strip {
+  // Its first square, how many it has, and its top left cell.
+  index: Size,
+  size: Size,
+  first: Size,
+
+  // A bit for each cell of its two rows that has a ball.
+  top: u64,
+  bottom: u64,
+
+  // The squares that have a ball, and those that touch no cushion.
+  occupied: u64,
+  open: u64,
+
+  cuts: ProofOnly<Cuts>,
+  found: ProofOnly<Layout>,
+}
+
+inline fn World.survey(self, cuts: Cuts, column: Int, row: Int) -> Strip {
+  proved require @is_cut_by(cuts), 0 <= column < cuts.columns(), 0 <= row < cuts.rows()
+  claim result.index == row * cuts.columns() + column and result.index < cuts.count()
+  claim result.size == min(strip_squares, cuts.columns() - column)
+  claim result.cuts == cuts and result.found == @layout(cuts) and result.is_true()
+  claim never panics
+
+  (index, size) = (row * cuts.columns() + column, min(strip_squares, cuts.columns() - column))
+  proof site_is_at(cuts, column, row)
+  proof every_square_fits(cuts, index)
+  (x, y) = (cuts.offset + 2 * column, cuts.offset + 2 * row)
+  first = y * @stride() + x
+  top = occupancy(@cells, first)
+  bottom = occupancy(@cells, first + @stride())
+  strip = Strip {
+    index,
+    size,
+    first,
+    top,
+    bottom,
+    occupied: (top | top >> 1 | bottom | bottom >> 1) & squares_before(@width + 1 - x),
+    open: if 0 < y < @height { squares_before(@width - x) & ~u64(Int(x == 0)) } else { 0 },
+    cuts: proof_only(cuts),
+    found: proof_only(@layout(cuts)),
+  }
+
+  prove every i in index..index + size { strip.is_true_of(i) } by {
+    site_is_at(cuts, column + i - index, row)
+    layout_has_square(self, cuts, i)
+    square_is_seated(self, cuts.site(i))
+    strip.has_corners(2 * (i - index))
+  }
+
+  strip
+}
+
+// A bit for each of a square's corners that has a ball.
+inline fn Strip.corners(self, bit: Int) -> u64 {
+  require 0 <= bit < 64
+
+  ((@top >> bit) & 3) | ((@bottom >> bit) & 3) << 2
+}
+
+// The squares that have more than one ball.
+inline fn Strip.crowded(self) -> u64 {
+  (a, b, c, d) = (@top, @top >> 1, @bottom, @bottom >> 1)
+  (a & b) | (c & d) | ((a | b) & (c | d))
+}
+
+// Which corner a square's only ball is in.
+inline fn Strip.lone_corner(self, bit: Int) -> Int {
+  require 0 <= bit < 64
+
+  right = (@top | @bottom) >> 1
+  lower = @bottom | @bottom >> 1
+  Int((right >> bit) & 1) | Int((lower >> bit) & 1) << 1
+}
+
 // Returns a bit for each cell of one row of a strip, which is 1 if there's a ball there.
 inline fn occupancy(cells: [Address], first: Int) -> u64 {
+  require 0 <= first <= cells.size - strip_cells
+  claim every k in 0..64 { has_bit(result, k) == (cells[first + k] != null) }
+
   row = cells[first..first + strip_cells]
   masks.bitmask_x64(k => row[k] != null)
 }
 
 // The mask of a strip's squares that begin before this column.
 inline fn squares_before(column: Int) -> u64 {
+  require column >= 0
+  claim every k in 0..64 { has_bit(result, k) == (k % 2 == 0 and k < column) }
+
   if column >= strip_cells { left_columns } else { left_columns & ((u64(1) << column) - 1) }
 }
 
-inline fn each_bit(mask: u64, visit: fn(Int)) {
-  var rest = mask
-  while rest != 0 {
-    visit(masks.first_set_bit(rest))
-    rest = masks.clear_first_set_bit(rest)
+inline fn without_bit(mask: u64, bit: Int) -> u64 {
+  require 0 <= bit < 64
+  claim every k in 0..64 { has_bit(result, k) == (has_bit(mask, k) and k != bit) }
+
+  mask & ~(u64(1) << bit)
+}
+
+// The positions of a mask's bits, from the lowest up.
+type SetBits { mask: u64 }
+
+SetBits is Iterator {
+  inline fn next(edit self) -> Int? {
+    if @mask == 0 { return none }
+    bit = masks.first_set_bit(@mask)
+    @mask = masks.clear_first_set_bit(@mask)
+    bit
   }
 }
 
+// True if the mask has a bit for each corner that has a ball.
+spec fn shows(corners: u64, patch: Patch) -> Bool {
+  corners < 16 and every k in 0..4 { has_bit(corners, k) == (patch.blocks[k] != null) }
+}
+
+// True if the square has taken its step, and nothing else has changed.
+spec fn World.has_rolled(self, site: Site, direction: Direction, before: World) -> Bool {
+  @patch(site).follows_idly(before.patch(site), direction)
+    and @differs_only_in(site, before)
+    and @heap.free_list() == before.heap.free_list()
+}
+
 // Moves a square's only ball. If that would split it, returns false and changes nothing.
-inline fn World.roll_alone(edit self, first: Int, corner: Int, direction: Direction) -> Bool {
-  from = corner_cell(first, @stride(), corner)
+inline fn World.roll_alone(edit self, first: Size, corner: Int, direction: Direction) -> Bool {
+  spec site = Site { first, room: both_ways }
+  spec patch = (old self).patch(site)
+  proved require site.fits(@width, @height), 0 <= corner < 4, shows(u64(1) << corner, patch)
+  claim if result { @has_rolled(site, direction, old self) } else { identical(self, old self) }
+  claim never panics
+
+  proof square_is_seated(self, site)
+  stride = @stride()
+  from = corner_cell(first, stride, corner)
   contents = @block_in(from)
   outcome = outcome_of(contents, direction)
+  to = corner_cell(first, stride, corner ^ outcome.flip)
+  proof outcome_is_right(contents, direction, Cell(to))
   if outcome.splits { return false }
 
-  to = corner_cell(first, @stride(), corner ^ outcome.flip)
+  spec before = self
+  proof calm_patch_only_rolls(patch, direction)
+  prove patch.square.flip() == outcome.flip
   address = replace(edit @cells[from], null)
   @cells[to] = address
   @heap.write(address, moved(contents, Cell(to), outcome.motion))
+  proof reseat(before, @cells, @heap, site, patch.rolled(outcome.flip, direction))
   true
 }
 
 // Moves two or more balls, given a bit for each corner that has one. If they would merge, returns
 // false and changes nothing.
-inline fn World.roll_crowd(edit self, first: Int, corners: u64, direction: Direction) -> Bool {
-  var flip = both_ways
-  if corners.count_ones() == 2 {
-    (one, other) = (corners.trailing_zeros(), corners.bit_width() - 1)
-    a = @block_in(corner_cell(first, @stride(), one))
-    b = @block_in(corner_cell(first, @stride(), other))
-    are_single = (motion_of(a) | motion_of(b)) == 0
-    apart = one ^ other
-    if are_single & (apart != both_ways) & (color_of(a) == color_of(b)) { return false }
-    flip = if are_single { pair_flips[apart] } else { both_ways }
-  }
+inline fn World.roll_crowd(edit self, first: Size, corners: u64, direction: Direction) -> Bool {
+  spec site = Site { first, room: both_ways }
+  spec patch = (old self).patch(site)
+  proved require site.fits(@width, @height), shows(corners, patch), corners.count_ones() >= 2
+  claim if result { @has_rolled(site, direction, old self) } else { identical(self, old self) }
+  claim never panics
 
-  each_bit(corners, corner => {
-    from = corner_cell(first, @stride(), corner)
-    contents = @block_in(from)
-    to = Cell(corner_cell(first, @stride(), corner ^ flip))
-    @heap.write(@cells[from], moved(contents, to, outcome_of(contents, direction).motion))
-  })
+  flip = @crowd_flip(first, corners, proof_only(direction)) else return false
 
-  below = first + @stride()
-  held = [@cells[first], @cells[first + 1], @cells[below], @cells[below + 1]]
-  for corner in 0..4 {
-    @cells[corner_cell(first, @stride(), corner)] = held[corner ^ flip]
-  }
-
+  spec before = self
+  proof square_is_seated(self, site)
+  proof calm_patch_only_rolls(patch, direction)
+  stride = @stride()
+  held = [@cells[first], @cells[first + 1], @cells[first + stride], @cells[first + stride + 1]]
+  move_balls(edit @heap, held, first, stride, corners, flip, direction)
+  write_cells(edit @cells, first, stride, [
+    held[flip],
+    held[1 ^ flip],
+    held[2 ^ flip],
+    held[3 ^ flip],
+  ])
+  prove is_reseated(before, @cells, @heap, site, patch.rolled(flip, direction)) by { cases flip }
+  proof reseat(before, @cells, @heap, site, patch.rolled(flip, direction))
   true
+}
+
+// Gives each of a square's balls its new cell, and ages it.
+inline fn move_balls(
+  edit heap: Heap,
+  held: [Address; 4],
+  first: Size,
+  stride: Size,
+  corners: u64,
+  flip: Flip,
+  direction: Direction,
+) {
+  spec before = old heap
+  spec targets = mirrored([first, first + 1, first + stride, first + stride + 1], flip)
+  proved require first + stride + 1 < 1 << 32, corners < 16, are_distinct(held)
+  proved require every k in 0..4 {
+    has_bit(corners, k) == (held[k] != null)
+      and (held[k] == null or names(heap.block(held[k]), cell_at_corner(first, stride, k)))
+  }
+
+  claim differs_only_among(held, heap, before)
+  claim every k in 0..4 {
+    held[k] == null or has_moved(heap.block(held[k]), before.block(held[k]), targets[k], direction)
+  }
+
+  claim never panics
+
+  for corner in SetBits { mask: corners } {
+    invariant every k in 0..64 { not has_bit(_rest.mask, k) or has_bit(corners, k) }
+    invariant differs_only_among(held, heap, before)
+    invariant every k in 0..4 {
+      if held[k] != null and not has_bit(_rest.mask, k) {
+        has_moved(heap.block(held[k]), before.block(held[k]), targets[k], direction)
+      } else {
+        heap.block(held[k]) == before.block(held[k])
+      }
+    }
+
+    from = corner_cell(first, stride, corner)
+    prove 0 <= corner < 4 and has_bit(corners, corner) and names(heap.block(held[corner]), from)
+    contents = checked_block(heap, held[corner], from)
+    to = Cell(corner_cell(first, stride, corner ^ flip))
+    prove to == targets[corner] by { cases corner, flip }
+    proof outcome_is_right(contents, direction, to)
+    heap.write(held[corner], moved(contents, to, outcome_of(contents, direction).motion))
+  }
+}
+
+spec fn has_moved(block: Contents?, before: Contents?, to: Int, direction: Direction) -> Bool {
+  names(block, to)
+    and block is some(now)
+    and before is some(was)
+    and ball_of(now) == aged(ball_of(was), direction)
+}
+
+// How two or more balls roll, or none if they would merge.
+inline fn World.crowd_flip(
+  self,
+  first: Size,
+  corners: u64,
+  direction: ProofOnly<Direction>,
+) -> Flip? {
+  spec site = Site { first, room: both_ways }
+  spec patch = @patch(site)
+  proved require site.fits(@width, @height), shows(corners, patch), corners.count_ones() >= 2
+  claim if result is some(flip) {
+    patch.square.is_calm(direction) and flip == patch.square.flip()
+  }
+
+  claim never panics
+
+  proof square_is_seated(self, site)
+  if corners.count_ones() != 2 { return both_ways }
+
+  (one, other) = (corners.trailing_zeros(), corners.bit_width() - 1)
+  prove 0 <= one < other < 4
+      and every k in 0..4 { has_bit(corners, k) == (k == one or k == other) } by {
+    cases corners
+  }
+
+  a = @block_in(corner_cell(first, @stride(), one))
+  b = @block_in(corner_cell(first, @stride(), other))
+  proof pair_is_right(patch.square, one, a, other, b, direction)
+  are_single = (motion_of(a) | motion_of(b)) == 0
+  apart = one ^ other
+  if are_single & (apart != both_ways) & (color_of(a) == color_of(b)) { return none }
+  if are_single { pair_flips[apart] } else { both_ways }
 }

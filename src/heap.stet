@@ -75,6 +75,29 @@ pub fn Heap.is_in_use(self, address: Address) -> Bool {
   address < @blocks.size and @blocks[address].link == in_use
 }
 
+// What a block holds, or none if it isn't in use.
+pub spec fn Heap.block(self, address: Address) -> Contents? {
+  if @is_in_use(address) { @read(address) } else { none }
+}
+
+// The free list, from bottom to top.
+pub spec fn Heap.free_list(self) -> [Address] {
+  claim not result.has(null)
+
+  @stack
+}
+
+// There's nothing to a heap but its free list and the contents of the blocks in use.
+pub proof fn is_only_its_blocks(a: Heap, b: Heap) {
+  require a.capacity() == b.capacity(), a.free_list() == b.free_list()
+  require every address: Address { a.block(address) == b.block(address) }
+  claim identical(a, b)
+
+  prove every address in 0..a.capacity() { a.blocks[address] == b.blocks[address] } by {
+    prove a.block(u32(address)) == b.block(u32(address))
+  }
+}
+
 // Pops a cleared block off the free list.
 pub fn Heap.allocate(edit self) -> Address fails Full {
   claim fails == every address in 0..@capacity() { (old self).is_in_use(u32(address)) }
@@ -83,6 +106,9 @@ pub fn Heap.allocate(edit self) -> Address fails Full {
   claim if succeeds {
     @read(result) == cleared and @differs_only_at(result, old self)
   }
+
+  claim fails == (old self).free_list().is_empty()
+  claim if succeeds { (old self).free_list() == @free_list() + [result] }
 
   claim never panics
   claim never allocates
@@ -104,6 +130,8 @@ pub fn Heap.free(edit self, address: Address) fails Refusal {
     not @is_in_use(address) and @differs_only_at(address, old self)
   }
 
+  claim if succeeds { @free_list() == (old self).free_list() + [address] }
+
   claim never panics
   claim never allocates
   claim terminates
@@ -123,7 +151,7 @@ pub fn Heap.read(self, address: Address) -> Contents {
 pub fn Heap.write(edit self, address: Address, contents: Contents) {
   require @is_in_use(address)
   claim @is_in_use(address) and @read(address) == contents
-  claim @differs_only_at(address, old self)
+  claim @differs_only_at(address, old self) and @free_list() == (old self).free_list()
 
   @blocks[address].contents = contents
 }

@@ -4,7 +4,7 @@
 // This file proves that such a sweep is undone by one in the other direction. `World.step` is
 // proved to give the same result as the sweep, although it does most squares out of turn.
 import ./heap { Address, null }
-import ./rules { Direction, Flip, Square, both_ways, mirrored }
+import ./rules { Direction, Flip, Square, aged, both_ways, mirrored }
 
 // A square, and the block that the ball in each corner lives in.
 pub spec data Patch { square: Square, blocks: [Address; 4] }
@@ -67,6 +67,12 @@ pub spec fn Patch.spare_block(self, direction: Direction) -> Address {
 
 pub spec fn Patch.is_idle(self, direction: Direction) -> Bool {
   not @needs_block(direction) and @spare_block(direction) == null
+}
+
+// True if this patch is a step on from `start`, which had no use for the free list.
+pub spec fn Patch.follows_idly(self, start: Patch, direction: Direction) -> Bool {
+  opaque
+  start.is_idle(direction) and self == start.stepped(direction, null)
 }
 
 pub spec fn Patch.has_room(self, direction: Direction, free: [Address]) -> Bool {
@@ -139,7 +145,25 @@ pub proof fn fresh_block_is_unused(patch: Patch, direction: Direction, fresh: Ad
   claim patch.stepped(direction, fresh) == patch.stepped(direction, null)
 }
 
-// The same, with the free list.
+// The patch once its balls have rolled by this mirror and aged, each in its own block.
+pub spec fn Patch.rolled(self, flip: Flip, direction: Direction) -> Patch {
+  [a, b, c, d] = mirrored(@square.corners, flip)
+  corners = [aged(a, direction), aged(b, direction), aged(c, direction), aged(d, direction)]
+  Patch { square: Square { ..@square, corners }, blocks: mirrored(@blocks, flip) }
+}
+
+pub proof fn calm_patch_only_rolls(patch: Patch, direction: Direction) {
+  require patch.is_whole(), patch.square.is_calm(direction)
+  claim patch.is_idle(direction)
+  claim patch.stepped(direction, null) == patch.rolled(patch.square.flip(), direction)
+
+  rules.calm_square_only_rolls(patch.square, direction)
+  unfold patch.move(direction)
+  unfold patch.stepped(direction, null)
+  cases patch.square.flip()
+}
+
+// A step in the other direction restores a patch and the free list.
 pub proof fn patch_is_undone(patch: Patch, direction: Direction, free: [Address]) {
   require patch.is_whole(), not free.has(null), patch.has_room(direction, free)
 
@@ -157,6 +181,19 @@ pub spec data Layout { patches: List<Patch>, free: List<Address> }
 
 pub spec fn Layout.is_whole(self) -> Bool {
   (every patch in @patches { patch.is_whole() }) and not @free.has(null)
+}
+
+pub spec fn Layout.can_visit(self, index: Int, direction: Direction) -> Bool {
+  @patches.get(index) is some(patch) and patch.has_room(direction, @free)
+}
+
+// The layout once this square alone has stepped.
+pub spec fn Layout.visited(self, index: Int, direction: Direction) -> Layout {
+  patch = @patches.get(index) else return self
+  Layout {
+    patches: @patches.with_item_at(index, patch.stepped(direction, top(@free))),
+    free: patch.free_after(direction, @free),
+  }
 }
 
 // A step backward takes the squares in the opposite order. This gives a square's turn, and also
