@@ -1,5 +1,5 @@
 // The round trip, and the check that ends it.
-import ./world { Traffic, World }
+import ./world { Traffic, World, step_is_undone }
 
 pub type Stage = start | going | turning | returning | home
 
@@ -22,11 +22,24 @@ pub fn run<E>(edit world: World, steps: Int, watch: fn(World, Stage) fails E) ->
     (result.wrong_bytes == 0) == (world.heap.bytes() == (old world).heap.bytes())
   }
 
+  // It comes back, whether or not the heap filled.
+  claim if succeeds { identical(world, old world) and result.wrong_bytes == 0 }
+  claim World.step(_, :backward) never failed
+
+  // It only turns back early for a full heap.
+  claim if succeeds {
+    result.steps == max(steps, 0) or (result.steps < steps and World.step failed _)
+  }
+
   start = world.heap.bytes()  // This copy is only ever compared with.
   var taken = 0, total = Traffic {}
+  spec var path: List<World> = [world]
   watch(world, :start)
   while taken < steps {
+    invariant is_path(path, old world, taken, world) and taken <= max(steps, 0)
+
     traffic = world.step(:forward) catch _ { break }
+    spec path = path + [world]
     taken += 1
     total.splits += traffic.splits
     total.merges += traffic.merges
@@ -35,7 +48,10 @@ pub fn run<E>(edit world: World, steps: Int, watch: fn(World, Stage) fails E) ->
 
   changed_bytes = count_differences(start, world.heap.bytes())
   watch(world, :turning)
-  for _ in 0..taken {
+  for left in reverse 0..taken {
+    invariant identical(world, path[left])
+
+    proof step_is_undone(path[left], world, :forward)
     _ = world.step(:backward) catch _ {
       panic("the way back needs no more blocks than the way out")
     }
@@ -46,6 +62,15 @@ pub fn run<E>(edit world: World, steps: Int, watch: fn(World, Stage) fails E) ->
   watch(world, :home)
   wrong_bytes = count_differences(start, world.heap.bytes())
   Report { steps: taken, traffic: total, heap_size: start.size, changed_bytes, wrong_bytes }
+}
+
+// The worlds that the way out passed through. Only the proof keeps them.
+spec fn is_path(path: [World], start: World, steps: Int, end: World) -> Bool {
+  0 <= steps
+    and path.size == steps + 1
+    and identical(path[0], start)
+    and identical(path[steps], end)
+    and every i in 0..steps { path[i + 1].follows(path[i], :forward) }
 }
 
 fn count_differences(before: [u8], after: [u8]) -> Int {

@@ -3,7 +3,7 @@
 // Every ball lives in a heap block, and a cell of the table only holds that block's address. A step
 // backward visits the squares in the opposite order to a step forward, so it meets each split and
 // merge with the free list just as that one left it.
-part glide, glide_proof, seating, step_proof
+part glide, glide_proof, guarantees, seating, step_proof
 
 import masks
 
