@@ -1,6 +1,83 @@
 // What's proved of every world that there can be.
 part of world
 
+// The block of the ball at this spot, or null.
+pub spec fn World.block_at(self, x: Int, y: Int) -> Address {
+  if 0 <= x < @width and 0 <= y < @height { @cells[@cell_at(x, y)] } else { null }
+}
+
+// Every ball has a block that the allocator knows to be in use, and no other ball has that block.
+pub proof fn no_block_is_shared(world: World, x: Int, y: Int, other_x: Int, other_y: Int) {
+  require 0 <= x < world.width, 0 <= y < world.height, world.ball_at(x, y) is not none
+  claim world.heap.is_in_use(world.block_at(x, y))
+  claim world.block_at(other_x, other_y) != world.block_at(x, y) or (other_x == x and other_y == y)
+
+  unfold is_seated(world.cells, world.heap, world.width, world.height)
+}
+
+// Every block that's in use belongs to a ball on the table.
+pub proof fn no_block_is_lost(world: World, address: Address) {
+  require world.heap.is_in_use(address)
+
+  spec cell = cell_of(world.heap.read(address))
+  spec (x, y) = (cell % world.stride() - 1, cell / world.stride() - 1)
+  claim world.block_at(x, y) == address and world.ball_at(x, y) is not none
+
+  unfold is_seated(world.cells, world.heap, world.width, world.height)
+  prove world.heap.block(address) is not none
+  unfold is_on_table(cell, world.width, world.height)
+}
+
+// True if this single ball is on the table, alone or as part of a merged one.
+pub spec fn World.has(self, single: Ball) -> Bool {
+  any cell in 0..@cells.size { count_in(single, occupant(@cells, @heap, cell)) > 0 }
+}
+
+// A step never loses a ball, makes one up or changes its color.
+pub proof fn no_ball_is_lost(before: World, after: World, direction: Direction, single: Ball) {
+  require after.follows(before, direction)
+  claim after.has(single) == before.has(single)
+
+  cuts = before.next_cuts(direction)
+  unfold after.follows(before, direction)
+  prove every index in 0..cuts.count() {
+    count_of(single, after.layout(cuts).patches[index].square)
+      == count_of(single, before.layout(cuts).patches[index].square)
+  } by {
+    patch = before.layout(cuts).patches[index]
+    prove after.layout(cuts).patches[index].square == patch.square.stepped(direction)
+    rules.keeps_every_ball(patch.square, direction, single)
+  }
+
+  squares_have_every_ball(before, cuts, single)
+  squares_have_every_ball(after, cuts, single)
+}
+
+proof fn squares_have_every_ball(world: World, cuts: Cuts, single: Ball) {
+  require world.is_cut_by(cuts)
+
+  spec patches = world.layout(cuts).patches
+  claim world.has(single) == any patch in patches { count_of(single, patch.square) > 0 }
+
+  prove every index, patch in patches {
+    count_of(single, patch.square) == 0 or world.has(single)
+  } by {
+    layout_has_square(world, cuts, index)
+    unfold world.patch(cuts.site(index))
+  }
+
+  prove every cell in 0..world.cells.size {
+    if count_in(single, occupant(world.cells, world.heap, cell)) > 0 {
+      patches.get(cuts.square_of(cell)) is some(patch) and count_of(single, patch.square) > 0
+    }
+  } by {
+    unfold is_seated(world.cells, world.heap, world.width, world.height)
+    squares_cover_the_table(cuts, cell)
+    layout_has_square(world, cuts, cuts.square_of(cell))
+    unfold world.patch(cuts.site(cuts.square_of(cell)))
+  }
+}
+
 // After a step, the opposite step can't find the heap full, and it restores everything: each cell,
 // each block and the free list.
 pub proof fn step_is_undone(before: World, after: World, direction: Direction) {

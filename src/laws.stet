@@ -103,7 +103,15 @@ pub proof fn calm_square_only_rolls(square: Square, direction: Direction) {
 }
 
 // A step never loses a ball, copies one or changes its color.
-pub proof fn keeps_every_ball(square: Square, single: Ball) {
+pub proof fn keeps_every_ball(square: Square, direction: Direction, single: Ball) {
+  claim count_of(single, square.stepped(direction)) == count_of(single, square)
+
+  forward_keeps_all(square, single)
+  forward_keeps_all(square.backward(), single)
+  is_one_to_one(square)
+}
+
+proof fn forward_keeps_all(square: Square, single: Ball) {
   claim count_of(single, square.forward()) == count_of(single, square)
 
   burn_keeps_all(square.roll(), single)
@@ -118,12 +126,12 @@ proof fn react_keeps_all(square: Square, single: Ball) {
   claim count_of(single, square.react()) == count_of(single, square)
 }
 
-spec fn count_of(single: Ball, square: Square) -> Int {
+pub spec fn count_of(single: Ball, square: Square) -> Int {
   [a, b, c, d] = square.corners
   count_in(single, a) + count_in(single, b) + count_in(single, c) + count_in(single, d)
 }
 
-spec fn count_in(single: Ball, corner: Ball?) -> Int {
+pub spec fn count_in(single: Ball, corner: Ball?) -> Int {
   ball = corner else return 0
   is_aboard = ball.cargo is some(cargo) and cargo.passenger == single.number
   if ball.color == single.color and (ball.number == single.number or is_aboard) { 1 } else { 0 }

@@ -16,7 +16,9 @@ import ./cuts {
   site_is_at, squares_are_apart, squares_cover_the_table,
 }
 import ./heap { Address, Capacity, Contents, Full, Heap, cleared, null }
-import ./rules { Direction, Flip, Square, aged, both_ways, heading, is_due, mirrored }
+import ./rules {
+  Direction, Flip, Square, aged, both_ways, count_in, count_of, heading, is_due, mirrored,
+}
 import ./sweep { Layout, Patch, calm_patch_only_rolls, top }
 
 // How often a step used the allocator.
@@ -49,7 +51,12 @@ fn World.cell_at(self, x: Int, y: Int) -> Cell {
   Cell((y + 1) * @stride() + x + 1)
 }
 
-pub fn World.ball_at(self, x: Int, y: Int) -> Ball? { @ball_in(@cell_at(x, y)) }
+pub fn World.ball_at(self, x: Int, y: Int) -> Ball? {
+  require 0 <= x < @width, 0 <= y < @height
+  claim never panics
+
+  @ball_in(@cell_at(x, y))
+}
 
 inline fn World.ball_in(self, cell: Int) -> Ball? {
   require 0 <= cell < @cells.size
@@ -71,6 +78,8 @@ inline fn checked_block(heap: Heap, address: Address, cell: Int) -> Contents {
 // Puts a new ball in an empty cell.
 pub fn World.place(edit self, x: Int, y: Int, ball: Ball) fails Full {
   require @ball_at(x, y) is none
+  claim fails == (old self).heap.free_list().is_empty()
+  claim if fails { identical(self, old self) } else { @ball_at(x, y) == ball }
 
   cell = @cell_at(x, y)
   address = @heap.allocate()
