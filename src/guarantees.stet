@@ -115,3 +115,16 @@ pub fn opposite_step_undoes_step(edit world: World, direction: Direction) {
   proof step_is_undone(before, world, direction)
   _ = world.step(direction.opposite()) catch _ { panic("the way back was full") }
 }
+
+// A world has nowhere to keep a history. Given the table's size and the number of the step, the
+// heap's bytes decide all of it, however it got there.
+pub proof fn world_has_no_history(a: World, b: World) {
+  require a.width == b.width, a.height == b.height, a.time == b.time
+  require a.heap.bytes() == b.heap.bytes()
+  claim identical(a, b)
+
+  heap.bytes_are_everything(a.heap, b.heap)
+  unfold is_seated(a.cells, a.heap, a.width, a.height)
+  unfold is_seated(b.cells, b.heap, b.width, b.height)
+  prove every cell, address in a.cells { address == b.cells[cell] }
+}

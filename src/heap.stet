@@ -193,6 +193,25 @@ pub fn Heap.bytes(self) -> List<u8> {
   bytes
 }
 
+// The bytes are all that there is to a heap.
+pub proof fn bytes_are_everything(a: Heap, b: Heap) {
+  require a.bytes() == b.bytes()
+  claim identical(a, b)
+
+  prove every address in 0..a.blocks.size { a.blocks[address] == b.blocks[address] }
+
+  links_spell_one_stack(a, b, a.stack.size, b.stack.size)
+}
+
+proof fn links_spell_one_stack(a: Heap, b: Heap, height_a: Int, height_b: Int) {
+  require 0 <= height_a <= a.stack.size, 0 <= height_b <= b.stack.size
+  require a.blocks == b.blocks, below(a.stack, height_a) == below(b.stack, height_b)
+  decreases height_a
+  claim a.stack[..height_a] == b.stack[..height_b]
+
+  if height_a > 0 and height_b > 0 { links_spell_one_stack(a, b, height_a - 1, height_b - 1) }
+}
+
 spec fn holds_block(bytes: [u8], address: Int, block: Block) -> Bool {
   at = header_size + block_size * address
   holds_word(bytes, at, block.link)

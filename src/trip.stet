@@ -26,6 +26,9 @@ pub fn run<E>(edit world: World, steps: Int, watch: fn(World, Stage) fails E) ->
   claim if succeeds { identical(world, old world) and result.wrong_bytes == 0 }
   claim World.step(_, :backward) never failed
 
+  // The way back is made of as many steps backward.
+  claim if succeeds { World.step(_, :backward).calls.size == result.steps }
+
   // It only turns back early for a full heap.
   claim if succeeds {
     result.steps == max(steps, 0) or (result.steps < steps and World.step failed _)
@@ -49,7 +52,7 @@ pub fn run<E>(edit world: World, steps: Int, watch: fn(World, Stage) fails E) ->
   changed_bytes = count_differences(start, world.heap.bytes())
   watch(world, :turning)
   for left in reverse 0..taken {
-    invariant identical(world, path[left])
+    invariant identical(world, path[left]) and World.step(_, :backward).calls.size == taken - left
 
     proof step_is_undone(path[left], world, :forward)
     _ = world.step(:backward) catch _ {

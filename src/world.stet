@@ -27,8 +27,9 @@ pub data Traffic { splits: Int = 0, merges: Int = 0 }
 type Event = nothing | split | merge
 
 // `cells` goes row by row, and has a border of empty cells for the cushions. A strip of
-// padding follows, so that `glide` can always read a whole one.
-pub type World {
+// padding follows, so that `glide` can always read a whole one. It's unique so that nobody can save
+// a copy to go back to.
+pub unique type World {
   pub readonly width: Side,
   pub readonly height: Side,
   pub readonly heap: Heap,
@@ -88,7 +89,7 @@ pub fn World.place(edit self, x: Int, y: Int, ball: Ball) fails Full {
 }
 
 // Takes one whole step. If a split finds the heap full, it leaves everything as it was.
-pub fn World.step(edit self, direction: Direction) -> Traffic fails Full {
+pub fn World.step(edit self, direction: Direction) -> Traffic fails Full uses nothing {
   require @time != if direction == :forward { Int.max_value() } else { Int.min_value() }
   claim succeeds == (old self).can_step(direction)
   claim if succeeds { @follows(old self, direction) }
