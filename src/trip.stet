@@ -22,6 +22,13 @@ pub fn run<E>(edit world: World, steps: Int, watch: fn(World, Stage) fails E) ->
     (result.wrong_bytes == 0) == (world.heap.bytes() == (old world).heap.bytes())
   }
 
+  // The verdict comes from a comparison, although the next claim says how that will turn out.
+  claim if succeeds {
+    bytes_changed.calls.size == 2
+      and last bytes_changed returned count
+      and result.wrong_bytes == count
+  }
+
   // It comes back, whether or not the heap filled.
   claim if succeeds { identical(world, old world) and result.wrong_bytes == 0 }
   claim World.step(_, :backward) never failed
@@ -40,6 +47,7 @@ pub fn run<E>(edit world: World, steps: Int, watch: fn(World, Stage) fails E) ->
   watch(world, :start)
   while taken < steps {
     invariant is_path(path, old world, taken, world) and taken <= max(steps, 0)
+    invariant World.step(_, :backward).calls.size == 0
 
     traffic = world.step(:forward) catch _ { break }
     spec path = path + [world]
@@ -49,7 +57,7 @@ pub fn run<E>(edit world: World, steps: Int, watch: fn(World, Stage) fails E) ->
     watch(world, :going)
   }
 
-  changed_bytes = count_differences(start, world.heap.bytes())
+  changed_bytes = bytes_changed(world, start)
   watch(world, :turning)
   for left in reverse 0..taken {
     invariant identical(world, path[left]) and World.step(_, :backward).calls.size == taken - left
@@ -63,7 +71,7 @@ pub fn run<E>(edit world: World, steps: Int, watch: fn(World, Stage) fails E) ->
   }
 
   watch(world, :home)
-  wrong_bytes = count_differences(start, world.heap.bytes())
+  wrong_bytes = bytes_changed(world, start)
   Report { steps: taken, traffic: total, heap_size: start.size, changed_bytes, wrong_bytes }
 }
 
@@ -74,6 +82,12 @@ spec fn is_path(path: [World], start: World, steps: Int, end: World) -> Bool {
     and identical(path[0], start)
     and identical(path[steps], end)
     and every i in 0..steps { path[i + 1].follows(path[i], :forward) }
+}
+
+fn bytes_changed(world: World, start: [u8]) -> Int {
+  claim (result == 0) == (world.heap.bytes() == start)
+
+  count_differences(start, world.heap.bytes())
 }
 
 fn count_differences(before: [u8], after: [u8]) -> Int {

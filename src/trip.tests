@@ -55,6 +55,15 @@ test "one wrong byte anywhere is counted" {
   expect count_differences([u8(7); 5], bytes) == 1
 }
 
+test "the final comparison looks at every byte of the world's heap" {
+  world = rack.set_up(Plan { balls: 1 })
+  start = world.heap.bytes()
+  expect bytes_changed(world, start) == 0
+  var other = copy start
+  other[each(0..start.size)] ^= 1
+  expect bytes_changed(world, other) == 1
+}
+
 test "a heap that didn't come back is reported" {
   report = Report {
     steps: 1,
