@@ -1,4 +1,5 @@
 // These tests run the real main on a simulated machine.
+import tasks
 import server/scenarios { CommandResult, run_command, start_command }
 
 fn with_tool(scene: fn()) { scenarios.run(main, autostart: false, scene) }
@@ -47,6 +48,24 @@ test "a mismatch is reported, and exits with 1" with scenarios {
     result = run_command(arguments)
     expect result.exit_code == 1 and result.stderr == "" and not result.stdout.contains("OK")
     expect result.stdout.ends_with("\nMISMATCH: 1 of {size} bytes didn't return to the start.\n")
+  })
+}
+
+fn main_in_little_memory() -> u8 {
+  command(options => {
+    tasks.isolated(
+      limits: tasks.Limits { memory: 16 << 10 },
+      () => make_trip(options),
+    ) catch tasks.StopReport(stop) {
+      panic("the trip was stopped: {stop}")
+    }
+  })
+}
+
+test "the command and its pictures keep nothing from step to step" with scenarios {
+  scenarios.run(main_in_little_memory, autostart: false, () => {
+    result = run_command("--balls 9 --width 6 --height 5 --steps 50000")
+    expect result.exit_code == 0 and result.stdout.contains("\nBackward: 50,000 steps")
   })
 }
 

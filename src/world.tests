@@ -93,6 +93,19 @@ test "a wide table that runs out of blocks stops at a whole step" {
   expect 0 < steps < 100
 }
 
+// A fast path that gave up on every square would meet its claims, and only be slow.
+test "the fast path leaves only the squares with a cushion, a split or a merge" {
+  var world = scatter(each(70, 71), 9, each(0.1, 0.5), 300, 1).0
+  direction = each(Direction.forward, :backward)
+  for _ in 0..20 {
+    cuts = world.next_cuts(direction)
+    var glided = copy world
+    in_the_open = glided.glide(cuts, direction).count(index => cuts.site(index).room == both_ways)
+    traffic = world.step(direction)
+    expect in_the_open == traffic.splits + traffic.merges
+  }
+}
+
 test "a step backward can find the heap full too, and then changes nothing" {
   var world = World.new(6, 6, 1)
   cargo = Cargo { passenger: 2, axis: :across, fuse: 0 }
