@@ -21,17 +21,6 @@ inline fn outcome_of(contents: Contents, direction: Direction) -> Outcome {
   if direction == :forward { forward_outcomes[motion] } else { backward_outcomes[motion] }
 }
 
-// The tables were made from a few sample balls, but they're right for every ball.
-pub proof fn outcome_is_right(contents: Contents, direction: Direction, to: Cell) {
-  require is_packed(contents)
-
-  spec outcome = outcome_of(contents, direction)
-  spec next = moved(contents, to, outcome.motion)
-  claim outcome.flip == heading(ball_of(contents))
-  claim outcome.splits == is_due(ball_of(contents), direction)
-  claim is_packed(next) and ball_of(next) == aged(ball_of(contents), direction)
-}
-
 fn outcomes(direction: Direction) -> [Outcome; 256] {
   var balls: List<Ball> = [Ball { number: 0, color: :red }], by_motion = [Outcome {}; 256]
   for axis in Axis.all {
@@ -63,27 +52,6 @@ fn pair_flip(apart: Flip) -> Flip {
   var corners: [Ball?; 4] = [Ball { number: 0, color: :red }, none, none, none]
   corners[apart] = Ball { number: 1, color: :red }
   Square { corners }.flip()
-}
-
-proof fn pair_is_right(
-  square: Square,
-  one: Int,
-  a: Contents,
-  other: Int,
-  b: Contents,
-  direction: Direction,
-) {
-  require 0 <= one < other < 4, is_packed(a), is_packed(b), square.room == both_ways
-  require every k in 0..4 {
-    square.corners[k] == if k == one { ball_of(a) } else if k == other { ball_of(b) } else { none }
-  }
-
-  spec are_single = (motion_of(a) | motion_of(b)) == 0
-  claim square.flip() == if are_single { pair_flips[one ^ other] } else { both_ways }
-  claim square.is_calm(direction)
-    != (are_single and one ^ other != both_ways and color_of(a) == color_of(b))
-
-  cases one, other
 }
 
 // Steps every square that has no cushion, split or merge. Returns the other squares that have
@@ -290,18 +258,6 @@ SetBits is Iterator {
   }
 }
 
-// True if the mask has a bit for each corner that has a ball.
-spec fn shows(corners: u64, patch: Patch) -> Bool {
-  corners < 16 and every k in 0..4 { has_bit(corners, k) == (patch.blocks[k] != null) }
-}
-
-// True if the square has taken its step, and nothing else has changed.
-spec fn World.has_rolled(self, site: Site, direction: Direction, before: World) -> Bool {
-  @patch(site).follows_idly(before.patch(site), direction)
-    and @differs_only_in(site, before)
-    and @heap.free_list() == before.heap.free_list()
-}
-
 // Moves a square's only ball. If that would split it, returns false and changes nothing.
 inline fn World.roll_alone(edit self, first: Size, corner: Int, direction: Direction) -> Bool {
   spec site = Site { first, room: both_ways }
@@ -401,13 +357,6 @@ inline fn move_balls(
     proof outcome_is_right(contents, direction, to)
     heap.write(held[corner], moved(contents, to, outcome_of(contents, direction).motion))
   }
-}
-
-spec fn has_moved(block: Contents?, before: Contents?, to: Int, direction: Direction) -> Bool {
-  names(block, to)
-    and block is some(now)
-    and before is some(was)
-    and ball_of(now) == aged(ball_of(was), direction)
 }
 
 // How two or more balls roll, or none if they would merge.

@@ -1,6 +1,58 @@
 // Why the fast path gives each square that it steps what the rules would. None of this is compiled.
 part of world
 
+// The tables were made from a few sample balls, but they're right for every ball.
+proof fn outcome_is_right(contents: Contents, direction: Direction, to: Cell) {
+  require is_packed(contents)
+
+  spec outcome = outcome_of(contents, direction)
+  spec next = moved(contents, to, outcome.motion)
+  claim outcome.flip == heading(ball_of(contents))
+  claim outcome.splits == is_due(ball_of(contents), direction)
+  claim is_packed(next) and ball_of(next) == aged(ball_of(contents), direction)
+}
+
+// The same for the table of how two balls bounce.
+proof fn pair_is_right(
+  square: Square,
+  one: Int,
+  a: Contents,
+  other: Int,
+  b: Contents,
+  direction: Direction,
+) {
+  require 0 <= one < other < 4, is_packed(a), is_packed(b), square.room == both_ways
+  require every k in 0..4 {
+    square.corners[k] == if k == one { ball_of(a) } else if k == other { ball_of(b) } else { none }
+  }
+
+  spec are_single = (motion_of(a) | motion_of(b)) == 0
+  claim square.flip() == if are_single { pair_flips[one ^ other] } else { both_ways }
+  claim square.is_calm(direction)
+    != (are_single and one ^ other != both_ways and color_of(a) == color_of(b))
+
+  cases one, other
+}
+
+// True if the mask has a bit for each corner that has a ball.
+spec fn shows(corners: u64, patch: Patch) -> Bool {
+  corners < 16 and every k in 0..4 { has_bit(corners, k) == (patch.blocks[k] != null) }
+}
+
+// True if the square has taken its step, and nothing else has changed.
+spec fn World.has_rolled(self, site: Site, direction: Direction, before: World) -> Bool {
+  @patch(site).follows_idly(before.patch(site), direction)
+    and @differs_only_in(site, before)
+    and @heap.free_list() == before.heap.free_list()
+}
+
+spec fn has_moved(block: Contents?, before: Contents?, to: Int, direction: Direction) -> Bool {
+  names(block, to)
+    and block is some(now)
+    and before is some(was)
+    and ball_of(now) == aged(ball_of(was), direction)
+}
+
 // The first `done` squares have taken a step that didn't use the free list, apart from the eventful
 // ones. The rest are untouched.
 spec fn has_glided(
