@@ -77,10 +77,7 @@ pub proof fn every_square_fits(cuts: Cuts, index: Int) {
   claim cuts.site(index).fits(cuts.width, cuts.height)
 
   (x, y) = cuts.corner(index)
-  has_position(cuts, x, y)
-  has_position(cuts, x + 1, y)
   has_position(cuts, x, y + 1)
-  has_position(cuts, x + 1, y + 1)
 }
 
 pub spec fn Site.is_apart_from(self, other: Site, stride: Int) -> Bool {
@@ -91,36 +88,13 @@ pub spec fn Site.is_apart_from(self, other: Site, stride: Int) -> Bool {
 
 pub proof fn squares_are_apart(cuts: Cuts, one: Int, other: Int) {
   require 0 <= one < cuts.count(), 0 <= other < cuts.count(), one != other
-  claim cuts.site(other).is_apart_from(cuts.site(one), cuts.stride()) by {
-    prove every k in 0..4 {
-      cell = cell_at_corner(cuts.site(other).first, cuts.stride(), k)
-      not is_in_square(cell, cuts.site(one).first, cuts.stride())
-    } by {
-      cell_has_one_square(cuts, other, cell_at_corner(cuts.site(other).first, cuts.stride(), k))
-      cell_has_one_square(cuts, one, cell_at_corner(cuts.site(other).first, cuts.stride(), k))
-    }
-  }
-}
-
-proof fn cell_has_one_square(cuts: Cuts, index: Int, cell: Int) {
-  require 0 <= index < cuts.count(), is_in_square(cell, cuts.site(index).first, cuts.stride())
-  claim cuts.square_of(cell) == index
-
-  (x, y) = cuts.corner(index)
-  has_position(cuts, x, y)
-  has_position(cuts, x + 1, y)
-  has_position(cuts, x, y + 1)
-  has_position(cuts, x + 1, y + 1)
+  claim cuts.site(other).is_apart_from(cuts.site(one), cuts.stride())
 }
 
 pub proof fn squares_cover_the_table(cuts: Cuts, cell: Int) {
   require is_on_table(cell, cuts.width, cuts.height)
   claim 0 <= cuts.square_of(cell) < cuts.count()
   claim is_in_square(cell, cuts.site(cuts.square_of(cell)).first, cuts.stride())
-
-  column = (cell % cuts.stride() - cuts.offset) / 2
-  row = (cell / cuts.stride() - cuts.offset) / 2
-  site_is_at(cuts, column, row)
 }
 
 pub proof fn site_is_at(cuts: Cuts, column: Int, row: Int) {

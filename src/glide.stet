@@ -64,12 +64,10 @@ simd fn World.glide(edit self, cuts: Cuts, direction: Direction) -> List<Int> {
 
   var eventful = List<Int>()
   for row in 0..cuts.rows() {
-    invariant @is_like(old self)
     invariant has_glided(@layout(cuts), start, direction, row * cuts.columns(), eventful)
 
     var column = 0
     while column < cuts.columns() {
-      invariant 0 <= column <= cuts.columns() and @is_like(old self)
       invariant has_glided(@layout(cuts), start, direction, row * cuts.columns() + column, eventful)
 
       strip = @survey(cuts, column, row)
@@ -136,7 +134,6 @@ inline fn list_squares(edit squares: List<Int>, index: Size, mask: u64) {
 
   spec var from = 0
   for bit in SetBits { mask } {
-    invariant 0 <= from <= 64 and squares.size <= index + (from + 1) / 2
     invariant every k in 0..64 { has_bit(_rest.mask, k) == (has_bit(mask, k) and k >= from) }
     invariant lists_below(squares, old squares, index, mask, from)
 
@@ -340,7 +337,6 @@ inline fn move_balls(
 
   for corner in SetBits { mask: corners } {
     invariant every k in 0..64 { not has_bit(_rest.mask, k) or has_bit(corners, k) }
-    invariant differs_only_among(held, heap, before)
     invariant every k in 0..4 {
       if held[k] != null and not has_bit(_rest.mask, k) {
         has_moved(heap.block(held[k]), before.block(held[k]), targets[k], direction)

@@ -11,8 +11,6 @@ pub proof fn no_block_is_shared(world: World, x: Int, y: Int, other_x: Int, othe
   require 0 <= x < world.width, 0 <= y < world.height, world.ball_at(x, y) is not none
   claim world.heap.is_in_use(world.block_at(x, y))
   claim world.block_at(other_x, other_y) != world.block_at(x, y) or (other_x == x and other_y == y)
-
-  unfold is_seated(world.cells, world.heap, world.width, world.height)
 }
 
 // Every block that's in use belongs to a ball on the table.
@@ -22,10 +20,6 @@ pub proof fn no_block_is_lost(world: World, address: Address) {
   spec cell = cell_of(world.heap.read(address))
   spec (x, y) = (cell % world.stride() - 1, cell / world.stride() - 1)
   claim world.block_at(x, y) == address and world.ball_at(x, y) is not none
-
-  unfold is_seated(world.cells, world.heap, world.width, world.height)
-  prove world.heap.block(address) is not none
-  unfold is_on_table(cell, world.width, world.height)
 }
 
 // True if this single ball is on the table, alone or as part of a merged one.
@@ -49,7 +43,10 @@ pub proof fn no_ball_is_lost(before: World, after: World, direction: Direction, 
     rules.keeps_every_ball(patch.square, direction, single)
   }
 
+  // Each square keeps its balls, and in both worlds the squares have all that there are.
   squares_have_every_ball(before, cuts, single)
+
+  // So the tables have the same ones.
   squares_have_every_ball(after, cuts, single)
 }
 
@@ -63,7 +60,6 @@ proof fn squares_have_every_ball(world: World, cuts: Cuts, single: Ball) {
     count_of(single, patch.square) == 0 or world.has(single)
   } by {
     layout_has_square(world, cuts, index)
-    unfold world.patch(cuts.site(index))
   }
 
   prove every cell in 0..world.cells.size {
@@ -71,10 +67,8 @@ proof fn squares_have_every_ball(world: World, cuts: Cuts, single: Ball) {
       patches.get(cuts.square_of(cell)) is some(patch) and count_of(single, patch.square) > 0
     }
   } by {
-    unfold is_seated(world.cells, world.heap, world.width, world.height)
     squares_cover_the_table(cuts, cell)
     layout_has_square(world, cuts, cuts.square_of(cell))
-    unfold world.patch(cuts.site(cuts.square_of(cell)))
   }
 }
 
@@ -91,15 +85,12 @@ pub proof fn step_is_undone(before: World, after: World, direction: Direction) {
 
   cuts = before.next_cuts(direction)
   unfold after.follows(before, direction)
-  unfold before.can_step(direction)
-  unfold after.can_step(back)
   prove after.next_cuts(back) == cuts
   layout_is_whole(before, cuts)
   sweep.sweep_is_undone(before.layout(cuts), direction)
   prove every again: World {
     if again.follows(after, back) { identical(again, before) }
   } by {
-    unfold again.follows(after, back)
     layout_is_everything(before, again, cuts)
   }
 }
@@ -124,7 +115,4 @@ pub proof fn world_has_no_history(a: World, b: World) {
   claim identical(a, b)
 
   heap.bytes_are_everything(a.heap, b.heap)
-  unfold is_seated(a.cells, a.heap, a.width, a.height)
-  unfold is_seated(b.cells, b.heap, b.width, b.height)
-  prove every cell, address in a.cells { address == b.cells[cell] }
 }

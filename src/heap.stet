@@ -92,10 +92,6 @@ pub proof fn is_only_its_blocks(a: Heap, b: Heap) {
   require a.capacity() == b.capacity(), a.free_list() == b.free_list()
   require every address: Address { a.block(address) == b.block(address) }
   claim identical(a, b)
-
-  prove every address in 0..a.capacity() { a.blocks[address] == b.blocks[address] } by {
-    prove a.block(u32(address)) == b.block(u32(address))
-  }
 }
 
 // Pops a cleared block off the free list.
@@ -197,8 +193,6 @@ pub fn Heap.bytes(self) -> List<u8> {
 pub proof fn bytes_are_everything(a: Heap, b: Heap) {
   require a.bytes() == b.bytes()
   claim identical(a, b)
-
-  prove every address in 0..a.blocks.size { a.blocks[address] == b.blocks[address] }
 
   links_spell_one_stack(a, b, a.stack.size, b.stack.size)
 }

@@ -19,7 +19,7 @@ proof fn roll_undoes_itself(square: Square) {
   claim square.roll().roll() == square
 
   // The second roll chooses the same mirror as the first.
-  prove square.roll().flip() == square.flip() by { cases square.flip() }
+  prove square.roll().flip() == square.flip()
 }
 
 proof fn fuses_turn_back(square: Square) {
@@ -53,8 +53,6 @@ pub proof fn changes_one_corner(square: Square, direction: Direction) {
   claim next.room == square.room and flip & square.room == flip
   claim differences(mirrored(square.filled(), flip), next.filled())
     <= if square.room == both_ways { 1 } else { 0 }
-
-  cases direction, flip
 }
 
 spec fn differences(a: [Bool; 4], b: [Bool; 4]) -> Int {
@@ -98,8 +96,6 @@ pub proof fn calm_square_only_rolls(square: Square, direction: Direction) {
 
   claim square.stepped(direction).room == square.room
   claim square.flip_going(direction) == square.flip()
-
-  cases direction, square.flip()
 }
 
 // A step never loses a ball, copies one or changes its color.

@@ -104,10 +104,6 @@ pub proof fn patch_steps_back(patch: Patch, direction: Direction, fresh: Address
   claim next.spare_block(back) == if patch.needs_block(direction) { fresh } else { null }
   claim not patch.needs_block(direction) or patch.spare_block(direction) == null
 
-  unfold patch.stepped(direction, fresh)
-  unfold next.stepped(back, patch.spare_block(direction))
-  unfold patch.move(direction)
-  unfold next.move(back)
   rules.step_is_undone(patch.square, direction)
   changes_one_corner(patch, direction)
   move_is_undone(
@@ -123,9 +119,7 @@ pub proof fn changes_one_corner(patch: Patch, direction: Direction) {
   require patch.is_whole()
   claim patch.move(direction).changes_at_most(if patch.square.room == both_ways { 1 } else { 0 })
 
-  unfold patch.move(direction)
   rules.changes_one_corner(patch.square, direction)
-  cases patch.square.flip_going(direction)
 }
 
 proof fn move_is_undone(blocks: [Address; 4], flip: Flip, there: Move, back: Move, fresh: Address) {
@@ -158,9 +152,6 @@ pub proof fn calm_patch_only_rolls(patch: Patch, direction: Direction) {
   claim patch.stepped(direction, null) == patch.rolled(patch.square.flip(), direction)
 
   rules.calm_square_only_rolls(patch.square, direction)
-  unfold patch.move(direction)
-  unfold patch.stepped(direction, null)
-  cases patch.square.flip()
 }
 
 // A step in the other direction restores a patch and the free list.
@@ -173,7 +164,6 @@ pub proof fn patch_is_undone(patch: Patch, direction: Direction, free: [Address]
   claim next.stepped(back, top(next_free)) == patch and next.free_after(back, next_free) == free
 
   patch_steps_back(patch, direction, top(free))
-  if not next.needs_block(back) { fresh_block_is_unused(next, back, top(next_free)) }
 }
 
 // All of a step's squares, in reading order, and the free list from bottom to top.

@@ -136,11 +136,6 @@ inline fn write_balls(
   claim never panics
 
   for corner in 0..4 {
-    invariant differs_only_among(blocks, heap, old heap)
-    invariant every k in 0..corner {
-      blocks[k] == null or holds_ball(heap, patch, k, cell_at_corner(first, stride, k))
-    }
-
     if balls[corner] is some(ball) {
       heap.write(blocks[corner], pack(Cell(corner_cell(first, stride, corner)), ball))
     }

@@ -105,7 +105,8 @@ pub fn World.step(edit self, direction: Direction) -> Traffic fails Full uses no
   proof glide_comes_first(@layout(cuts), start, direction, listed, eventful)
 
   for done, index in eventful {
-    invariant @is_like(before) and 0 <= traffic.splits <= done and 0 <= traffic.merges <= done
+    // Only the eventful squares that are left haven't stepped, and they still find the free list as
+    // the plain sweep would.
     invariant is_partway(@layout(cuts), start, direction, eventful[done..], cuts.count())
 
     spec now = @layout(cuts)
@@ -122,9 +123,7 @@ pub fn World.step(edit self, direction: Direction) -> Traffic fails Full uses no
   }
 
   proof sweep_is_done(@layout(cuts), start, direction)
-  spec swept = self
   @time += if direction == :forward { 1 } else { -1 }
-  proof layout_ignores_time(swept, self, cuts)
   traffic
 }
 

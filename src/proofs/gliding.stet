@@ -30,8 +30,6 @@ proof fn pair_is_right(
   claim square.flip() == if are_single { pair_flips[one ^ other] } else { both_ways }
   claim square.is_calm(direction)
     != (are_single and one ^ other != both_ways and color_of(a) == color_of(b))
-
-  cases one, other
 }
 
 // True if the mask has a bit for each corner that has a ball.
@@ -141,16 +139,10 @@ proof fn strip_is_done(
   require world.is_gliding(strip, direction, waiting), lists(eventful, listed, strip.index, waiting)
   claim has_glided(world.layout(strip.cuts), start, direction, strip.index + strip.size, eventful)
 
-  unfold has_glided(strip.found, start, direction, strip.index, listed)
-  unfold world.is_gliding(strip, direction, waiting)
-  unfold strip.is_true()
-  prove has_only_squares(waiting, strip.size)
   prove every index in 0..strip.found.patches.size {
     eventful.has(index)
       == if index < strip.index { listed.has(index) } else { has_bit(waiting, strip.bit(index)) }
   }
-
-  unfold has_glided(world.layout(strip.cuts), start, direction, strip.index + strip.size, eventful)
 }
 
 spec fn Strip.has(self, index: Int) -> Bool { @index <= index < @index + @size }
@@ -202,12 +194,10 @@ proof fn empty_squares_glide(world: World, strip: Strip, direction: Direction) {
   require world.is_cut_by(strip.cuts), strip.found == world.layout(strip.cuts), strip.is_true()
   claim world.is_gliding(strip, direction, strip.occupied)
 
-  unfold strip.is_true()
   prove every index in strip.index..strip.index + strip.size {
     strip.found.patches.get(index) is some(patch)
       and (has_bit(strip.occupied, strip.bit(index)) or patch.follows_idly(patch, direction))
   } by {
-    prove strip.is_true_of(index)
     empty_patch_stays(strip.found.patches[index], direction)
   }
 }
@@ -239,7 +229,6 @@ proof fn square_is_waiting(
 
   unfold world.is_gliding(strip, direction, waiting)
   unfold strip.is_true()
-  prove strip.is_true_of(index)
   layout_has_square(world, strip.cuts, index)
 }
 
@@ -259,8 +248,6 @@ proof fn square_has_glided(
 
   claim after.is_gliding(strip, direction, without_bit(waiting, bit))
 
-  unfold before.is_gliding(strip, direction, waiting)
   layout_has_square(before, strip.cuts, index)
   one_square_changed(before, after, strip.cuts, index)
-  unfold after.is_gliding(strip, direction, without_bit(waiting, bit))
 }

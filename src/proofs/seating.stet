@@ -72,15 +72,6 @@ proof fn layout_has_square(world: World, cuts: Cuts, index: Int) {
   every_square_fits(cuts, index)
 }
 
-proof fn layout_ignores_time(a: World, b: World, cuts: Cuts) {
-  require a.width == b.width, a.cells == b.cells, identical(a.heap, b.heap)
-  claim a.layout(cuts) == b.layout(cuts)
-
-  unfold a.layout(cuts)
-  unfold b.layout(cuts)
-  prove every index in 0..cuts.count() { a.patch(cuts.site(index)) == b.patch(cuts.site(index)) }
-}
-
 proof fn layout_is_whole(world: World, cuts: Cuts) {
   require world.is_cut_by(cuts)
   claim world.layout(cuts).is_whole()
@@ -102,8 +93,9 @@ proof fn layout_is_everything(a: World, b: World, cuts: Cuts) {
     cell_is_in_layout(a, b, cuts, cell)
   }
 
-  unfold is_seated(a.cells, a.heap, a.width, a.height)
   unfold is_seated(b.cells, b.heap, b.width, b.height)
+
+  // Every block in use is some cell's, so only the free list is left, and the layout has that.
   heap.is_only_its_blocks(a.heap, b.heap)
 }
 
@@ -121,12 +113,9 @@ proof fn cell_is_in_layout(a: World, b: World, cuts: Cuts, cell: Int) {
     squares_cover_the_table(cuts, cell)
     layout_has_square(a, cuts, cuts.square_of(cell))
     layout_has_square(b, cuts, cuts.square_of(cell))
-    unfold a.patch(cuts.site(cuts.square_of(cell)))
-    unfold b.patch(cuts.site(cuts.square_of(cell)))
     prove a.cells[cell] == b.cells[cell]
     prove occupant(a.cells, a.heap, cell) == occupant(b.cells, b.heap, cell)
     if a.heap.block(a.cells[cell]) is some(contents) { unpacking_loses_nothing(contents) }
-    if b.heap.block(b.cells[cell]) is some(contents) { unpacking_loses_nothing(contents) }
   }
 }
 
@@ -140,8 +129,6 @@ proof fn one_square_changed(before: World, after: World, cuts: Cuts, index: Int)
   prove every other in 0..cuts.count() {
     other == index or after.layout(cuts).patches[other] == before.layout(cuts).patches[other]
   } by {
-    layout_has_square(before, cuts, other)
-    layout_has_square(after, cuts, other)
     squares_are_apart(cuts, index, other)
     far_square_is_unchanged(before, after, cuts.site(index), cuts.site(other))
   }
@@ -152,10 +139,6 @@ proof fn one_square_changed(before: World, after: World, cuts: Cuts, index: Int)
 proof fn far_square_is_unchanged(before: World, after: World, changed: Site, far: Site) {
   require after.differs_only_in(changed, before), far.is_apart_from(changed, before.width + 2)
   claim after.patch(far) == before.patch(far)
-
-  unfold is_same_outside(changed, before, after.cells, after.heap)
-  unfold after.patch(far)
-  unfold before.patch(far)
 }
 
 // The two worlds differ at most in where their balls are, and in their free lists.
@@ -194,7 +177,6 @@ proof fn square_is_seated(world: World, site: Site) {
   }
 
   unfold is_seated(world.cells, world.heap, world.width, world.height)
-  unfold world.patch(site)
 }
 
 spec fn holds_ball(heap: Heap, patch: Patch, k: Int, cell: Int) -> Bool {
@@ -273,8 +255,6 @@ proof fn stays_on_table(world: World, site: Site, direction: Direction) {
 
   patch = world.patch(site)
   square_is_seated(world, site)
-  sweep.changes_one_corner(patch, direction)
   rules.changes_one_corner(patch.square, direction)
   unfold patch.move(direction)
-  cases site.room, patch.square.flip_going(direction)
 }

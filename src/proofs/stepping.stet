@@ -66,11 +66,6 @@ proof fn idle_turns_pass(now: Layout, start: Layout, direction: Direction, from:
     idle_turns_pass(now, start, direction, from, to - 1)
     index = start.turn(direction, to - 1)
     unfold now.patches[index].follows_idly(start.patches[index], direction)
-    sweep.fresh_block_is_unused(
-      start.patches[index],
-      direction,
-      top(start.free_after(direction, to - 1)),
-    )
   }
 }
 
@@ -85,11 +80,7 @@ proof fn glide_comes_first(
   require pending == if direction == :forward { eventful } else { eventful.reversed() }
   claim is_partway(now, start, direction, pending, start.patches.size)
 
-  unfold has_glided(now, start, direction, start.patches.size, eventful)
-  prove is_in_order(start, direction, pending)
-  prove every index in 0..start.patches.size { pending.has(index) == eventful.has(index) }
   idle_turns_pass(now, start, direction, 0, next_turn(start, direction, pending))
-  unfold is_partway(now, start, direction, pending, start.patches.size)
 }
 
 // What the first pending square finds.
@@ -97,8 +88,6 @@ proof fn square_is_next(now: Layout, start: Layout, direction: Direction, pendin
   require pending.size > 0, is_partway(now, start, direction, pending, start.patches.size)
   claim 0 <= pending[0] < now.patches.size
   claim if start.can_sweep(direction) { now.can_visit(pending[0], direction) }
-
-  unfold is_partway(now, start, direction, pending, start.patches.size)
 }
 
 proof fn square_is_visited(before: Layout, start: Layout, direction: Direction, pending: [Int]) {
@@ -108,27 +97,13 @@ proof fn square_is_visited(before: Layout, start: Layout, direction: Direction, 
   spec after = before.visited(pending[0], direction)
   claim is_partway(after, start, direction, pending[1..], start.patches.size)
 
-  unfold is_partway(before, start, direction, pending, start.patches.size)
   (rest, turn) = (pending[1..], next_turn(start, direction, pending))
-  prove is_in_order(start, direction, rest)
-  prove every index in 0..start.patches.size {
-    pending.has(index) == (index == pending[0] or rest.has(index))
-  }
-
-  prove every index in rest {
-    turn < next_turn(start, direction, rest) <= start.turn(direction, index)
-  }
-
-  prove after.free == start.free_after(direction, turn + 1)
   idle_turns_pass(after, start, direction, turn + 1, next_turn(start, direction, rest))
-  unfold is_partway(after, start, direction, rest, start.patches.size)
 }
 
 proof fn sweep_is_done(now: Layout, start: Layout, direction: Direction) {
   require is_partway(now, start, direction, [], start.patches.size)
   claim start.can_sweep(direction) and now == start.swept(direction)
-
-  unfold is_partway(now, start, direction, [], start.patches.size)
 }
 
 // The square whose turn is the last below `limit` can step back, and that restores it.
@@ -151,12 +126,8 @@ proof fn square_steps_back(
       and is_partway(now.visited(index, back), start, direction, pending, limit - 1)
   }
 
-  unfold is_partway(now, start, direction, pending, limit)
   (patch, turns) = (start.patches[index], next_turn(start, direction, pending))
-  prove every other in pending { turns <= start.turn(direction, other) }
-  if pending.has(index) {
-    unfold is_partway(now, start, direction, pending, limit - 1)
-  } else {
+  if not pending.has(index) {
     if limit > turns {
       unfold now.patches[index].follows_idly(patch, direction)
       sweep.fresh_block_is_unused(patch, direction, top(now.free))
@@ -164,14 +135,10 @@ proof fn square_steps_back(
     } else {
       sweep.patch_is_undone(patch, direction, start.free_after(direction, limit - 1))
     }
-
-    unfold is_partway(now.visited(index, back), start, direction, pending, limit - 1)
   }
 }
 
 proof fn sweep_is_taken_back(now: Layout, start: Layout, direction: Direction, pending: [Int]) {
   require is_partway(now, start, direction, pending, 0)
   claim now == start
-
-  unfold is_partway(now, start, direction, pending, 0)
 }
