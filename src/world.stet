@@ -95,6 +95,7 @@ pub fn World.step(edit self, direction: Direction) -> Traffic fails Full uses no
   claim if succeeds { @follows(old self, direction) }
   claim if fails { identical(self, old self) }
   claim never panics
+  claim terminates
 
   cuts = @next_cuts(direction)
   spec (before, start) = (self, @layout(cuts))
