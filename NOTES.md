@@ -11,10 +11,12 @@
    the command never says so unless it is.
 2. Allocating and freeing undo each other exactly, and each takes constant time.
 3. A block is taken back only once its contents are cleared.
-4. No two living balls ever share a block.
+4. No two living balls ever share a block, and every block in use belongs to a ball on the table.
 5. Every bounce, split and merge is one-to-one, and loses no ball: going backwards needs no history.
 6. A full heap stops the run at a whole step, from which it can still be reversed.
 7. A hundred thousand balls run a thousand steps each way in seconds.
+8. No history is stored: the way back is worked out step by step, and memory doesn't grow with the
+   number of steps.
 
 ## Other rules
 - The "spawn" of SPEC.md is a split: a new ball only ever comes out of a merged one.

@@ -42,24 +42,54 @@ step. A ball heads into its square, so its position also gives its direction.
 **A step backward** (src/world.stet) applies the inverse rules, and meets the splits and merges in the
 opposite order, so each finds the very block that it needs on top of the stack. If a split finds the
 heap full, the part of the step that was done is run backward too, so a run stops at a whole step.
+Most squares take a fast path (src/glide.stet), and the rest a slow one (src/visit.stet).
 
 ## What's proved
+**The allocator** (src/heap.stet)
 - Freeing a block that was just allocated restores the heap exactly, and so does allocating after a
   free.
 - A block is taken back if, and only if, it's in use and cleared.
-- The allocator never hands out a block that's in use, and only refuses when they all are.
-- For any one square, the forward and backward rules undo each other. The forward rule keeps every
-  ball and its color and, away from the cushions, the momentum (src/laws.stet).
-- The final check finds no difference exactly when the heap's bytes equal those at the start, and
-  those bytes hold every block and the whole free list.
+- It never hands out a block that's in use, and only refuses when they all are.
 
-## What's checked on each run
+**One square** (src/laws.stet)
+- The forward and backward rules undo each other, and both keep every ball and its color. Away from
+  the cushions, the forward rule keeps the momentum.
+
+**The whole table** (src/guarantees.stet), for any table, balls and heap
+- No two living balls share a block, and every block in use belongs to a ball on the table.
+- A step, fast path and all, gives just what a plain sweep of the rules would (src/sweep.stet). It
+  fails only if that sweep would find the heap full, and then it changes nothing. It always ends,
+  and never panics unless the number of the step would overflow.
+- After a step, the opposite step never finds the heap full, and restores every cell, every block
+  and the free list.
+- A step never loses a ball, makes one up or changes its color.
+- The table keeps no history: its size, the number of the step and the heap's bytes decide all of
+  it. Its type also stops the program from copying it.
+
+**The trip** (src/trip.stet, src/main.stet), unless it's cut short by lost output or a panic
+- It comes back to exactly where it began, by as many steps backward as it took forward. It only
+  turns back early if a step found the heap full.
+- The verdict comes from a comparison that finds no difference exactly when the heap's bytes equal
+  those at the start. Those bytes hold every block and the whole free list.
+- Once the report is printed, the command exits with 0 if it has no wrong bytes, and otherwise
+  with 1.
+
+The proofs take the rules as they're written. They don't rule out a panic in the rack, the pictures
+or the trip's own code, or running out of memory.
+
+## What's also checked on each run
+These are proved to pass, and the program still checks them.
 - That the whole trip comes back to the same bytes.
-- That a ball's block names the cell that the ball is in, each time that it's moved. Two balls that
-  shared a block couldn't both pass.
+- That a ball's block names the cell that the ball is in, each time that it's moved or drawn on the
+  table.
 
 ## What's only tested
-- The sweep over the whole table, with its fast path (src/glide.stet) and its stop at a full heap.
-  It's compared after each step with a plain model (src/model.tests), and then retraced step by step.
-- The rack, the pictures, the report's words and the exit codes.
-- The speed, by test/full_size.sh.
+- That the rules are the ones in the table above. The simulation is compared after each step with a
+  plain model that shares no logic with it (src/model.tests).
+- That memory doesn't grow with the steps. The trip and the command each run 50,000 steps each way
+  under a limit that's too small for a log of one byte a step. That's on a table of 9 balls, and
+  without `--watch`.
+- That the fast path takes every square that has no cushion, split or merge.
+- The rack, the pictures, the report's words and counts, and the other exit codes.
+- The speed, by test/full_size.sh, with a loose limit. Nothing else checks that allocating and
+  freeing take constant time.
