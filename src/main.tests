@@ -118,6 +118,43 @@ test "watching on a terminal draws each frame over the last, at the chosen pace"
   })
 }
 
+// The lines of each frame that an animation draws in a window of this size.
+fn frames_in_window(arguments: Str, columns: Int, rows: Int) -> List<List<Text>> {
+  process = start_command("--watch {arguments}", has_terminal: true)
+  process.resize(columns, rows)
+  expect process.wait_for_exit(1m) == 0
+  output = process.terminal_output()
+  frames = output.split_text("\u{1b}[H").list()
+  frames[1..].map(frame => {
+    without_escapes(frame.cut_text("\u{1b}[J").0).lines().map(line => "{line}")
+  })
+}
+
+fn without_escapes(output: Str) -> Text {
+  var text = "", is_escape = false
+  for char in output.chars {
+    if char == '\u{1b}' { is_escape = true }
+    if not is_escape { text.push_char(char) }
+    if char is 'm' | 'K' { is_escape = false }
+  }
+
+  text
+}
+
+test "a narrow window gets a shorter caption, with no number cut in two" with scenarios {
+  with_tool(() => {
+    frame = frames_in_window("-s 0", columns: 50, rows: 24)[0]
+    expect frame[19] == "Heap: 100 of 200 in use. Free list: 100 → 101 → …"
+  })
+}
+
+test "a short window shows the top of each frame" with scenarios {
+  with_tool(() => {
+    frame = frames_in_window("-s 0", columns: 80, rows: 8)[0]
+    expect frame.size == 7 and frame[0] == "The start, at step 0"
+  })
+}
+
 test "a reader that goes away ends the run quietly" with scenarios {
   with_tool(() => {
     process = start_command("--watch")
