@@ -141,6 +141,24 @@ fn without_escapes(output: Str) -> Text {
   text
 }
 
+type Columns = Int where 1 <= it <= 140
+type Rows = Int where 1 <= it <= 30
+type SomeBalls = Int where 1 <= it <= 1500
+
+// A line that wraps or a frame that fills the last row would scroll the title away, and a character
+// in the last column would be erased. A window of one column has no other.
+test "every frame of an animation fits its window" (columns: Columns, rows: Rows, balls: SomeBalls)
+    with scenarios {
+  with_tool(() => {
+    frames = frames_in_window("-s 1 -n {balls}", columns, rows)
+    expect frames.size == 5
+    for frame in frames {
+      expect frame.size < rows and frame.all(line => line.char_count() <= max(columns - 1, 1))
+      if rows >= 9 and columns >= 12 { expect frame.any(line => line.starts_with("Heap:")) }
+    }
+  })
+}
+
 test "a narrow window gets a shorter caption, with no number cut in two" with scenarios {
   with_tool(() => {
     frame = frames_in_window("-s 0", columns: 50, rows: 24)[0]
