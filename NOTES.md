@@ -28,5 +28,7 @@
 - The limits on `--balls`, `--width` and `--height` come from the bits that a block has for a ball's
   number and its cell. `--blocks` stops at the most that the largest rack could use.
 - A table takes 4 bytes of memory for each cell, so the largest needs 17 GB.
+- A caption that's too wide for the window loses whole words from its end. In a window of under 9
+  rows, `--watch` shows only the top of each frame.
 - If standard output isn't a terminal, `--watch` prints every frame as plain text, without pauses.
 - If the reader of a pipe goes away, the command ends quietly with 141.

@@ -90,6 +90,7 @@ These are proved to pass, and the program still checks them.
   under a limit that's too small for a log of one byte a step. That's on a table of 9 balls, and
   without `--watch`.
 - That the fast path takes every square that has no cushion, split or merge.
+- That each frame of `--watch` fits its window, so that nothing scrolls.
 - The rack, the pictures, the report's words and counts, and the other exit codes.
 - The speed, by test/full_size.sh, with a loose limit. Nothing else checks that allocating and
   freeing take constant time.

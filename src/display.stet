@@ -30,7 +30,10 @@ pub fn Display.show(self, world: World, stage: Stage) {
   // Scrolling first keeps what was on the screen. No terminal mode is changed, so there's nothing
   // to restore after Ctrl-C.
   if stage == :start { io.write_stdout("\n".repeat(screen.rows)) }
-  io.write_stdout(go_home + frame.replace("\n", "{erase_line_end}\n") + erase_below)
+
+  // A window that's too short shows the top of the frame, since more would scroll it.
+  lines = frame.lines().first_items(screen.rows - 1).map(line => "{line}{erase_line_end}\n")
+  io.write_stdout(go_home + lines.join("") + erase_below)
   _ = tasks.sleep(if is_landmark { @delay * landmark_frames } else { @delay })
 }
 

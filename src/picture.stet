@@ -3,7 +3,8 @@ import ./ball { Ball, Color, unpack }
 import ./trip { Stage }
 import ./world { World }
 
-// The room that a picture may take, with a line to spare for the cursor.
+// The room that a picture may take, with a line to spare for the cursor. Even so, the table always
+// gets one row, so a picture is too tall for a screen of under 9.
 pub data Screen { columns: Int = 80, rows: Int = 24, has_color: Bool = false }
 
 const heap_rows = 3
@@ -12,7 +13,7 @@ const heap_rows = 3
 const other_rows = 5
 
 pub fn draw(world: World, stage: Stage, screen: Screen) -> Text {
-  "{title(stage)}, at step {world.time.with_commas()}\n"
+  caption("{title(stage)}, at step {world.time.with_commas()}", screen)
     + draw_table(world, screen)
     + draw_heap(world, screen)
 }
@@ -25,9 +26,19 @@ table title(stage: Stage) -> Str {
   :home      => "Back again"
 }
 
+// Returns one line. If it's too wide it loses whole words, since part of a number would mislead.
+fn caption(text: Str, screen: Screen) -> Text {
+  if text.char_count() <= screen.columns { return "{text}\n" }
+
+  (whole_words, some(_)) = text.first_chars(screen.columns - 1).cut_last(' ') else return "…\n"
+  "{whole_words} …\n"
+}
+
 // A table that's too large for the screen is shrunk, so that a character stands for many cells.
 fn draw_table(world: World, screen: Screen) -> Text {
-  across = world.width.ceil_div(max(screen.columns - 2, 1))
+  if screen.columns <= 2 { return "" }  // The cushions alone would fill it.
+
+  across = world.width.ceil_div(screen.columns - 2)
   down = world.height.ceil_div(max(screen.rows - heap_rows - other_rows, 1))
   cushion = "─".repeat(world.width.ceil_div(across))
 
@@ -69,7 +80,8 @@ fn draw_heap(world: World, screen: Screen) -> Text {
     if (index + 1) % per_row == 0 or index + 1 == characters { map.add("\n") }
   }
 
-  "Heap: {in_use.with_commas()} of {capacity.with_commas()} in use. {free_list(world)}\n{map}"
+  usage = "{in_use.with_commas()} of {capacity.with_commas()} in use"
+  caption("Heap: {usage}. {free_list(world)}", screen) + map
 }
 
 fn free_list(world: World) -> Text {
