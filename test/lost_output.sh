@@ -4,8 +4,14 @@ set -u
 
 [ -w /dev/full ] || { echo "this machine has no /dev/full" > "$SKIP_FILE"; exit 0; }
 
-"$PROGRAM" > /dev/full 2> errors
-code=$?
-[ "$code" = 3 ] && grep -q '^backspin: output was lost' errors && exit 0
-echo "expected exit code 3, but got $code: $(cat errors)"
-exit 1
+expect_lost() {
+  "$PROGRAM" "$@" > /dev/full 2> errors
+  code=$?
+  [ "$code" = 3 ] && grep -q '^backspin: output was lost' errors && return
+  echo "backspin $*: expected exit code 3, but got $code: $(cat errors)"
+  exit 1
+}
+
+expect_lost
+expect_lost --watch
+expect_lost --help
