@@ -38,17 +38,27 @@ fn command(make: fn(Options) -> Report fails rack.Misfit | io.Error) -> u8 {
     result == if report.wrong_bytes == 0 { 0 } else { 1 }
   } except [make]
 
-  options = cli.read<Options>("backspin") catch e { return cli.report(e) }
   {
+    options = read_options() else return 0
     report = make(options)
     print_report(report, options.steps)
     if report.is_restored() { 0 } else { 1 }
   } catch e {
     match e {
+      cli.Error(error) => cli.report(error)
       rack.Misfit(misfit) => io.report(2, "backspin: {misfit}")
       io.Error { reason: :closed, .. } => 141  // The reader left, as with `| head`.
       io.Error(error) => io.report(3, "backspin: output was lost: {error}")
     }
+  }
+}
+
+// Returns none if it was asked for help. It prints that itself, so that losing it is a failure.
+fn read_options() -> Options? {
+  cli.read<Options>("backspin", prints_help: false) catch e {
+    if e.reason is not :help { fail e }
+    io.write_stdout(e.help.map(line => "{line}\n").join(""))
+    return none
   }
 }
 

@@ -82,6 +82,15 @@ test "options that can't work are refused" with scenarios {
   })
 }
 
+test "help is printed, and nothing is run" with scenarios {
+  with_tool(() => {
+    result = run_command(each("--help", "-h"))
+    expect result.exit_code == 0 and result.stderr == ""
+    expect result.stdout.starts_with("usage: backspin [options]\nRuns billiard balls forward")
+    expect result.stdout.ends_with("\n  -h, --help\n")
+  })
+}
+
 fn titles(output: Str) -> List<Str> { output.lines().filter(line => line.contains(", at step ")) }
 
 test "a plain run draws three pictures, and the last matches the first" with scenarios {
