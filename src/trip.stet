@@ -1,4 +1,5 @@
 // The round trip, and the check that ends it.
+import ./heap { Heap }
 import ./world { Traffic, World, step_is_undone }
 
 pub type Stage = start | going | turning | returning | home
@@ -29,12 +30,25 @@ pub fn run<E>(edit world: World, steps: Int, watch: fn(World, Stage) fails E) ->
       and result.wrong_bytes == count
   }
 
+  // That comparison is with the start, and no step comes after it. The bytes are read once at the
+  // start and once by each comparison, so there's no later copy to compare the heap with.
+  claim if succeeds { Heap.bytes.calls.size == 3 }
+  claim before bytes_changed(_, against) { against == (old world).heap.bytes() }
+  claim if succeeds {
+    after World.step returned _ { bytes_changed called }
+  }
+
   // It comes back, whether or not the heap filled.
   claim if succeeds { identical(world, old world) and result.wrong_bytes == 0 }
   claim World.step(_, :backward) never failed
 
   // The way back is made of as many steps backward.
   claim if succeeds { World.step(_, :backward).calls.size == result.steps }
+
+  // It turns back once, so it gets as far as it says.
+  claim before World.step(_, direction) {
+    direction == :backward or World.step(_, :backward) never called
+  }
 
   // It only turns back early for a full heap.
   claim if succeeds {
