@@ -28,6 +28,16 @@ Options is cli.Cli {
 fn main() -> u8 {
   claim last command returned code and result == code
 
+  // The trip is as long as was asked for, and the report that's printed is its own.
+  claim before trip.run(_, steps, _) {
+    last read_options returned some(options) and steps == options.steps
+  }
+
+  claim before print_report(report, _) { last trip.run returned made and report == made }
+
+  // It can't exit with 0 without a report, unless it was asked for help.
+  claim result != 0 or print_report returned _ or read_options returned none
+
   command(make_trip)
 }
 
