@@ -87,10 +87,11 @@ These are proved to pass, and the program still checks them.
 - That the rules are the ones in the table above. The simulation is compared after each step with a
   plain model that shares no logic with it (src/model.tests).
 - That memory doesn't grow with the steps. The trip and the command each run 50,000 steps each way
-  under a limit that's too small for a log of one byte a step. That's on a table of 9 balls, and
-  without `--watch`.
+  under a limit that's too small for a log of one byte a step. With `--watch` it runs 2,000,
+  which shows that no frames are kept. That's all on a table of 9 balls.
 - That the fast path takes every square that has no cushion, split or merge.
 - That each frame of `--watch` fits its window, so that nothing scrolls.
 - The rack, the pictures, the report's words and counts, and the other exit codes.
-- The speed, by test/full_size.sh, with a loose limit. Nothing else checks that allocating and
-  freeing take constant time.
+- That allocating and freeing take constant time. Three million calls on a heap of a million blocks
+  have 5 seconds, which rules out a search, but not a slight growth.
+- The speed, by test/full_size.sh, with a loose limit.

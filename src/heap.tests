@@ -1,3 +1,5 @@
+import tasks
+
 test "the block that was freed last is handed out first" {
   var heap = Heap.new(4)
   expect [heap.allocate(), heap.allocate(), heap.allocate()] == [0, 1, 2]
@@ -36,6 +38,19 @@ test "the bytes hold the free list and every block" {
   expect bytes.size == header_size + 3 * block_size
   expect bytes.chunks(4).map(word => word.load_le32(0))
     == [1, in_use, 7, 8, 0x0102_0304, 2, 0, 0, 0, null, 0, 0, 0]
+}
+
+// This takes under a second. Calls that searched the blocks or the free list would take minutes.
+test "allocating and freeing are as quick in a large heap as in a small one" {
+  blocks = 1 << 20
+  tasks.isolated(limits: tasks.Limits { cpu: :total(5s) }, () => {
+    var heap = Heap.new(blocks)
+    for _ in 0..blocks { _ = heap.allocate() }
+
+    // An odd stride reaches every block, and scatters the free list.
+    for i in 0..blocks { heap.free(u32(i * 40_503 % blocks)) }
+    for i in reverse 0..blocks { expect heap.allocate() == i * 40_503 % blocks }
+  })
 }
 
 type Call = allocate | free(u8)

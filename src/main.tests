@@ -69,6 +69,14 @@ test "the command and its pictures keep nothing from step to step" with scenario
   })
 }
 
+test "an animation keeps no frames" with scenarios {
+  scenarios.run(main_in_little_memory, autostart: false, () => {
+    arguments = "--balls 9 --width 6 --height 5 --steps 2000 --watch"
+    result = run_command(arguments, has_terminal: each(false, true))
+    expect result.exit_code == 0 and result.stdout.contains("\nBackward: 2,000 steps")
+  })
+}
+
 test "options that can't work are refused" with scenarios {
   (arguments, message) = each(
     ("--blocks 99", "--blocks must be at least 100, since each ball needs one"),
