@@ -5,6 +5,11 @@
   stopped early, makes the return trip, and exits with 0 if the heap matches.
 - Is a copy of the starting heap "stored history"? The check needs something to compare with, so one
   copy is kept for that alone. The simulation never sees it.
+- Should a huge table be refused? A step's time and memory go by the table's cells, however few the
+  balls are. 4 balls on 10,000 by 10,000 take about 20 seconds for the default run, and a table that
+  doesn't fit in memory ends with 102, or is killed by the system. Any size is accepted today.
+- Should `--watch` print plain frames on a terminal that can't move its cursor (`TERM=dumb`), as it
+  does in a pipe? Today it leaves out the colors there, but still sends the codes for the cursor.
 
 ## Rules that must always hold
 1. After the return trip, every byte of the heap is as it was at the start, free list included, and
@@ -22,6 +27,7 @@
 - The "spawn" of SPEC.md is a split: a new ball only ever comes out of a merged one.
 - `--balls` counts the balls in the rack. About half of them start out as merged pairs, which
   `--seed` chooses, and the same options always give the same run.
+- The table has to be wide enough for the rack's whole triangle, even if its last row is short.
 - By default the heap has two blocks for each racked ball, so it can't fill.
 - A step stops at the first split that finds no free block, even if a merge later in that step would
   have freed one.

@@ -19,7 +19,7 @@ free block, and what's too large for the screen is shaded by how full it is. The
     OK: all 3,204 bytes match the start, free list included.
 
 It exits with 0 if the heap matches, even if it filled up, with 1 if it doesn't match, with 2 for
-options that can't work, and with 3 if output was lost.
+options that can't work, with 3 if output was lost, and with 102 if memory runs out.
 
 ## How it works
 **The heap** (src/heap.stet) has blocks of 16 bytes, and its free list is a stack that's threaded
@@ -64,15 +64,16 @@ Most squares take a fast path (src/glide.stet), and the rest a slow one (src/vis
   and the free list.
 - A step never loses a ball, makes one up or changes its color.
 - The table keeps no history: its size, the number of the step and the heap's bytes decide all of
-  it. Its type also stops the program from copying it.
+  it. Its type also stops the program from copying it. That no other code keeps a log is only
+  tested.
 
 **The trip** (src/trip.stet, src/main.stet), unless it's cut short by lost output or a panic
-- It comes back to exactly where it began, by as many steps backward as it took forward. It only
-  turns back early if a step found the heap full.
+- It takes the steps that were asked for, and only turns back early if a step found the heap full.
+- It turns once, and comes back to exactly where it began, by as many steps backward.
 - The verdict comes from a comparison that finds no difference exactly when the heap's bytes equal
   those at the start. Those bytes hold every block and the whole free list.
-- Once the report is printed, the command exits with 0 if it has no wrong bytes, and otherwise
-  with 1.
+- The report is the trip's own. Once it's printed, the command exits with 0 if it has no wrong
+  bytes, and otherwise with 1. Only `--help` exits with 0 without one.
 
 The proofs take the rules as they're written. They don't rule out a panic in the rack, the pictures
 or the trip's own code, or running out of memory.
@@ -91,7 +92,7 @@ These are proved to pass, and the program still checks them.
   which shows that no frames are kept. That's all on a table of 9 balls.
 - That the fast path takes every square that has no cushion, split or merge.
 - That each frame of `--watch` fits its window, so that nothing scrolls.
-- The rack, the pictures, the report's words and counts, and the other exit codes.
+- The rack, the pictures, the report's words and counts, and exit codes 2, 3 and 141.
 - That allocating and freeing take constant time. Three million calls on a heap of a million blocks
   have 5 seconds, which rules out a search, but not a slight growth.
 - The speed, by test/full_size.sh, with a loose limit.
