@@ -1,15 +1,8 @@
 # Notes
 
 ## Open questions
-- Is a full heap a failure? SPEC.md says that it "stops the run cleanly", so the command says that it
-  stopped early, makes the return trip, and exits with 0 if the heap matches.
-- Is a copy of the starting heap "stored history"? The check needs something to compare with, so one
-  copy is kept for that alone. The simulation never sees it.
-- Should a huge table be refused? A step's time and memory go by the table's cells, however few the
-  balls are. 4 balls on 10,000 by 10,000 take about 20 seconds for the default run, and a table that
-  doesn't fit in memory ends with 102, or is killed by the system. Any size is accepted today.
-- Should `--watch` print plain frames on a terminal that can't move its cursor (`TERM=dumb`), as it
-  does in a pipe? Today it leaves out the colors there, but still sends the codes for the cursor.
+- Should `backspin: the heap was too full for step N` have commas in N? It has none, like the other
+  messages on standard error, so N can be passed to `--to`. The round trip's report does have them.
 
 ## Rules that must always hold
 1. After the return trip, every byte of the heap is as it was at the start, free list included, and
@@ -21,7 +14,11 @@
 6. A full heap stops the run at a whole step, from which it can still be reversed.
 7. A hundred thousand balls run a thousand steps each way in seconds.
 8. No history is stored: the way back is worked out step by step, and memory doesn't grow with the
-   number of steps.
+   number of steps. The one copy of the starting heap, which is only compared with, isn't history.
+9. Every printed snapshot loads as exactly the table that was printed, with every byte of the heap,
+   free list included.
+10. A snapshot, taken back to the step where its run began, gives exactly that start.
+11. No text, however wrong, crashes the command, puts two balls in one block or loses a block.
 
 ## Other rules
 - The "spawn" of SPEC.md is a split: a new ball only ever comes out of a merged one.
@@ -33,8 +30,17 @@
   have freed one.
 - The limits on `--balls`, `--width` and `--height` come from the bits that a block has for a ball's
   number and its cell. `--blocks` stops at the most that the largest rack could use.
-- A table takes 4 bytes of memory for each cell, so the largest needs 17 GB.
+- A table takes 4 bytes of memory for each cell, so the largest needs 17 GB, and a step's time goes
+  by the cells too. Huge tables are accepted, but a snapshot's is only built once all of the text has
+  been found right.
 - A caption that's too wide for the window loses whole words from its end. In a window of under 9
   rows, `--watch` shows only the top of each frame.
 - If standard output isn't a terminal, `--watch` prints every frame as plain text, without pauses.
+  A terminal always gets the codes that move the cursor, so on one that can't, pipe the output.
 - If the reader of a pipe goes away, the command ends quietly with 141.
+- If `--to` fills the heap and its output is lost too, it exits with 3 or 141, and not with 4.
+- A snapshot's numbers are decimal digits, and may have leading zeros. Only the step may have a minus
+  sign, and nothing may have a plus sign. Its words are in lower case.
+- Only spaces and tabs part a snapshot's words. A comment may hold any bytes, and a byte-order mark at
+  the start is ignored. A line may be of any length that fits in memory.
+- A round trip from a snapshot may pass step 1,000,000,000, since it prints no snapshot.
