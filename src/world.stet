@@ -24,6 +24,9 @@ import ./sweep { Layout, Patch, calm_patch_only_rolls, top }
 // How often a step used the allocator.
 pub data Traffic { splits: Int = 0, merges: Int = 0 }
 
+// A ball, with its block, its column and its row.
+pub data Seat { block: Address, x: Int, y: Int, ball: Ball }
+
 // `cells` goes row by row, and has a border of empty cells for the cushions. A strip of
 // padding follows, so that `glide` can always read a whole one. It's unique so that nobody can save
 // a copy to go back to.
@@ -56,6 +59,14 @@ pub fn World.ball_at(self, x: Int, y: Int) -> Ball? {
   claim never panics
 
   @ball_in(@cell_at(x, y))
+}
+
+// The ball that lives in a block, or none if the block is free.
+pub fn World.seat(self, block: Address) -> Seat? {
+  if not @heap.is_in_use(block) { return none }
+
+  (cell, ball) = unpack(@heap.read(block))
+  Seat { block, x: cell % @stride() - 1, y: cell / @stride() - 1, ball }
 }
 
 inline fn World.ball_in(self, cell: Int) -> Ball? {
