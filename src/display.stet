@@ -1,4 +1,4 @@
-// Shows a round trip on standard output.
+// Shows a run on standard output.
 import io
 import tasks
 import terminal

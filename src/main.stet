@@ -3,7 +3,9 @@ import io
 import ./cuts { Side }
 import ./display { Display }
 import ./rack { BallCount, BlockCount, Plan }
+import ./snapshot { Step }
 import ./trip { Report }
+import ./world { World }
 
 type StepCount = Int where it >= 0
 
@@ -12,31 +14,44 @@ type StepCount = Int where it >= 0
 // block.
 data Options {
   balls: BallCount = 100,  // how many balls to rack
-  steps: StepCount = 200,  // how far to run before turning back
+  steps: StepCount?,       // how far to run before turning back (200 by default)
+  to: Step?,               // run one way, forward or backward, to this step, and print a snapshot
   blocks: BlockCount?,     // the heap's size; by default it's too large to fill
   width: Side?,            // the table's columns; by default they suit the rack
   height: Side?,           // the table's rows
   seed: Int = 1,           // chooses which balls start out merged
   watch: Bool,             // show every step, as an animation
   delay: Duration = 40ms,  // the time between the animation's frames
-}
+} where to is none or steps is none, "--to can't be used with --steps"
 
 Options is cli.Cli {
-  balls as "-n --balls N", steps as "-s --steps N", blocks as "-b --blocks N", watch as "-w --watch"
+  balls as "-n --balls N",
+  steps as "-s --steps N",
+  blocks as "-b --blocks N",
+  to as "--to STEP",
+  watch as "-w --watch"
 }
+
+fn Options.steps_wanted(self) -> Int { @steps else 200 }
 
 fn main() -> u8 {
   claim last command returned code and result == code
 
   // The trip is as long as was asked for, and the report that's printed is its own.
   claim before trip.run(_, steps, _) {
-    last read_options returned some(options) and steps == options.steps
+    last read_options returned some(options) and steps == options.steps_wanted()
   }
 
   claim before print_report(report, _) { last trip.run returned made and report == made }
 
-  // It can't exit with 0 without a report, unless it was asked for help.
-  claim result != 0 or print_report returned _ or read_options returned none
+  // It can't exit with 0 without a report, unless it was asked for help or to go one way.
+  claim result != 0
+    or print_report returned _
+    or read_options returned none
+    or go_one_way returned 0
+  claim before go_one_way(_, target) {
+    last read_options returned some(options) and options.to == target
+  }
 
   command(make_trip)
 }
@@ -50,8 +65,10 @@ fn command(make: fn(Options) -> Report fails rack.Misfit | io.Error) -> u8 {
 
   {
     options = read_options() else return 0
+    if options.to is some(target) { return go_one_way(options, target) }
+
     report = make(options)
-    print_report(report, options.steps)
+    print_report(report, options.steps_wanted())
     if report.is_restored() { 0 } else { 1 }
   } catch e {
     match e {
@@ -72,11 +89,30 @@ fn read_options() -> Options? {
   }
 }
 
-fn make_trip(options: Options) -> Report {
-  Options { balls, steps, blocks, width, height, seed, watch, delay } = options
-  var world = rack.set_up(Plan { balls, blocks, width, height, seed })
-  display = Display { is_watching: watch, delay }
-  trip.run(edit world, steps, (now, stage) => display.show(now, stage))
+fn starting_world(options: Options) -> World {
+  Options { balls, blocks, width, height, seed, .. } = options
+  rack.set_up(Plan { balls, blocks, width, height, seed })
 }
+
+fn make_trip(options: Options) -> Report {
+  var world = starting_world(options)
+  display = Display { is_watching: options.watch, delay: options.delay }
+  trip.run(edit world, options.steps_wanted(), (now, stage) => display.show(now, stage))
+}
+
+// Returns the exit code.
+fn go_one_way(options: Options, target: Step) -> u8 {
+  var world = starting_world(options)
+  display = Display { is_watching: options.watch, delay: options.delay }
+  not_reached = trip.run_to(edit world, target, (now, stage) => {
+    if options.watch { display.show(now, stage) }
+  })
+
+  if not options.watch { print_snapshot(world) }
+  step = not_reached else return 0
+  io.report(4, "backspin: the heap was too full for step {step}")
+}
+
+fn print_snapshot(world: World) { io.write_stdout(snapshot.text_of(world)) }
 
 fn print_report(report: Report, steps_wanted: Int) { io.write_stdout(report.summary(steps_wanted)) }

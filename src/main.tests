@@ -82,6 +82,9 @@ test "options that can't work are refused" with scenarios {
     ("--blocks 99", "--blocks must be at least 100, since each ball needs one"),
     ("--width 18", "the rack needs --width 19 and --height 10, or more"),
     ("--balls 0", "--balls must be 1 to 8000000 (see --help)"),
+    ("--to 1000000001", "--to must be -1000000000 to 1000000000 (see --help)"),
+    ("--to -1000000001", "--to must be -1000000000 to 1000000000 (see --help)"),
+    ("--to 5 --steps 200", "--to can't be used with --steps (see --help)"),
     ("--steps -1", "--steps must be at least 0 (see --help)"),
   )
 
@@ -192,8 +195,50 @@ test "a short window shows the top of each frame" with scenarios {
 
 test "a reader that goes away ends the run quietly" with scenarios {
   with_tool(() => {
-    process = start_command("--watch")
+    process = start_command(each("--watch", "--watch --to 200", "--to 200"))
     process.close_output()
     expect process.wait_for_exit(1m) == 141 and process.stderr() == ""
+  })
+}
+
+const six_at_150 = """
+  table 7 4
+  step 150
+  blocks 12
+  ball 0 3 3 0 red 1 down 12
+  ball 1 0 3 2 yellow 6 across 14
+  ball 2 0 1 4 yellow 5 across 10
+  ball 4 5 3 8 green 9 across 6
+  ball 5 2 1 10 green 11 across 13
+  free 7-8 3 6 9-11
+
+  """
+
+test "a one-way run prints only the snapshot" with scenarios {
+  with_tool(() => {
+    expect run_command("--balls 6 --width 7 --height 4 --to 150")
+      == CommandResult { stdout: six_at_150 }
+  })
+}
+
+test "watching a one-way run shows frames, and no snapshot" with scenarios {
+  with_tool(() => {
+    result = run_command("--watch --to 2")
+    expect result.exit_code == 0 and not result.stdout.contains("table")
+    expect titles(result.stdout)
+      == ["The start, at step 0", "Running forward, at step 1", "Running forward, at step 2"]
+  })
+}
+
+test "a full heap ends a one-way run with the last whole step's output" with scenarios {
+  arguments = each("--blocks 125", "--blocks 125 --watch")
+  with_tool(() => {
+    last_whole = run_command("{arguments} --to 46")
+    expect last_whole.exit_code == 0
+    expect run_command("{arguments} --to 1000000000") == CommandResult {
+      exit_code: 4,
+      stdout: last_whole.stdout,
+      stderr: "backspin: the heap was too full for step 47\n",
+    }
   })
 }

@@ -1,5 +1,6 @@
-// The round trip, and the check that ends it.
+// The round trip, the check that ends it, and the run that only goes one way.
 import ./heap { Heap }
+import ./rules { Direction }
 import ./world { Traffic, World, step_is_undone }
 
 pub type Stage = start | going | turning | returning | home
@@ -87,6 +88,23 @@ pub fn run<E>(edit world: World, steps: Int, watch: fn(World, Stage) fails E) ->
   watch(world, :home)
   wrong_bytes = bytes_changed(world, start)
   Report { steps: taken, traffic: total, heap_size: start.size, changed_bytes, wrong_bytes }
+}
+
+// Runs forward or backward to this step. If the heap fills first, it stays at the last whole step,
+// and returns the first one that it didn't reach. It shows `watch` the world at the start and after
+// each step.
+pub fn run_to<E>(edit world: World, target: Int, watch: fn(World, Stage) fails E) -> Int? fails E {
+  direction: Direction = if target < world.time { :backward } else { :forward }
+  watch(world, :start)
+  while world.time != target {
+    _ = world.step(direction) catch _ {
+      return world.time + if direction == :forward { 1 } else { -1 }
+    }
+
+    watch(world, if direction == :forward { :going } else { :returning })
+  }
+
+  none
 }
 
 // The worlds that the way out passed through. Only the proof keeps them.

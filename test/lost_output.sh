@@ -15,3 +15,6 @@ expect_lost() {
 expect_lost
 expect_lost --watch
 expect_lost --help
+expect_lost --to 5
+expect_lost --to 5 --watch
+expect_lost --to 100 --blocks 125
