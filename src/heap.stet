@@ -69,6 +69,18 @@ pub fn Heap.new(capacity: Capacity) -> Heap {
   Heap { top: if capacity > 0 { 0 } else { null }, blocks, stack: proof_only(stack) }
 }
 
+// Makes a heap with just these blocks free, from the top of the stack down. The others are in use,
+// and cleared.
+pub fn Heap.with_free_list(capacity: Capacity, free: [Address]) -> Heap {
+  blocks = List.filled(capacity, Block { link: in_use, contents: cleared })
+  var heap = Heap { top: null, blocks, stack: proof_only([]) }
+  for address in reverse free {
+    heap.free(address) catch _ { panic("a free block is named twice, or isn't in the heap") }
+  }
+
+  heap
+}
+
 pub fn Heap.capacity(self) -> Size { @blocks.size }
 
 pub fn Heap.is_in_use(self, address: Address) -> Bool {

@@ -3,13 +3,14 @@
 // Every ball lives in a heap block, and a cell of the table only holds that block's address. A step
 // backward visits the squares in the opposite order to a step forward, so it meets each split and
 // merge with the free list just as that one left it.
-part glide, guarantees, visit, proofs/gliding, proofs/seating, proofs/stepping
+part draft, glide, guarantees, visit, proofs/gliding, proofs/seating, proofs/stepping
 
+import bitset { BitSet }
 import masks
 
 import ./ball {
-  Axis, Ball, Cargo, Cell, Motion, ball_of, cell_of, color_of, fuse_length, is_packed, motion_of,
-  moved, pack, unpack, unpacking_loses_nothing,
+  Axis, Ball, Cargo, Cell, Motion, Number, ball_of, cell_of, color_of, fuse_length, is_packed,
+  motion_of, moved, pack, unpack, unpacking_loses_nothing,
 }
 import ./cuts {
   Cuts, Side, Site, cell_at_corner, corner_cell, every_square_fits, is_in_square, is_on_table,
@@ -42,8 +43,11 @@ pub unique type World {
   claim is_seated(@cells, @heap, @width, @height)
 
 pub fn World.new(width: Side, height: Side, capacity: Capacity) -> World {
-  cells = List.filled((width + 2) * (height + 2) + strip_cells, null)
-  World { width, height, heap: Heap.new(capacity), time: 0, cells }
+  World { width, height, heap: Heap.new(capacity), time: 0, cells: empty_cells(width, height) }
+}
+
+fn empty_cells(width: Side, height: Side) -> List<Address> {
+  List.filled((width + 2) * (height + 2) + strip_cells, null)
 }
 
 inline fn World.stride(self) -> Int { @width + 2 }
@@ -51,8 +55,10 @@ inline fn World.stride(self) -> Int { @width + 2 }
 fn World.cell_at(self, x: Int, y: Int) -> Cell {
   require 0 <= x < @width, 0 <= y < @height
 
-  Cell((y + 1) * @stride() + x + 1)
+  cell_number(x, y, @width)
 }
+
+inline fn cell_number(x: Int, y: Int, width: Side) -> Cell { Cell((y + 1) * (width + 2) + x + 1) }
 
 pub fn World.ball_at(self, x: Int, y: Int) -> Ball? {
   require 0 <= x < @width, 0 <= y < @height

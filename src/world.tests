@@ -134,3 +134,48 @@ test "a block that two balls share is noticed" {
     _ = world.step(:forward)
   }) fails tasks.StopReport { .. }
 }
+
+test "a draft of any world's balls and free blocks builds that world again" (
+  width: SmallSide,
+  height: SmallSide,
+  density: Tenths,
+  spare: Spare,
+  seed: u32,
+) {
+  var world = scatter(width, height, F64(density) / 10.0, spare, seed).0
+  for _ in 0..21 {
+    _ = world.step(:forward) catch _ { break }
+  }
+
+  capacity = world.heap.capacity()
+  var draft = Draft(width, height, world.time, capacity)
+  for block in reverse 0..capacity {
+    if world.seat(u32(block)) is some(seat) { draft.add_ball(seat) }
+  }
+
+  for block in world.heap.next_free(capacity) { draft.add_free(block) }
+  expect draft.build().state() == world.state()
+}
+
+fn red_seat(block: Address, x: Int, number: Number, passenger: Number? = none) -> Seat {
+  cargo = passenger.map(higher => Cargo { passenger: higher, axis: :down, fuse: 0 })
+  Seat { block, x, y: 0, ball: Ball { number, color: :red, cargo } }
+}
+
+test "a draft takes no block, cell or number twice, and knows which block is left" {
+  var draft = Draft(4, 4, 0, 3)
+  draft.add_ball(red_seat(0, 0, 5, passenger: 7))
+  draft.add_free(2)
+  expect draft.add_free(0) fails :block(0)
+  expect draft.add_free(2) fails :block(2)
+  expect draft.add_ball(red_seat(0, 1, 1)) fails :block(0)
+  expect draft.add_ball(red_seat(2, 1, 1)) fails :block(2)
+  expect draft.add_ball(red_seat(1, 0, 1)) fails :cell(0, 0)
+  expect draft.add_ball(red_seat(1, 1, 5)) fails :number(5)
+  expect draft.add_ball(red_seat(1, 1, 7)) fails :number(7)
+  expect draft.add_ball(red_seat(1, 1, 1, passenger: 5)) fails :number(5)
+  expect draft.add_ball(red_seat(1, 1, 1, passenger: 7)) fails :number(7)
+  expect draft.unnamed_block() == 1
+  draft.add_ball(red_seat(1, 1, 1, passenger: 6))
+  expect draft.unnamed_block() is none
+}
