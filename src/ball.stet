@@ -2,7 +2,8 @@
 import ./heap { Contents }
 
 // The number that's painted on a ball. No two on a table have the same one.
-pub type Number = u32 where it <= number_mask
+pub type Number = u32 where it <= max_number
+pub const max_number = 16_777_215
 const number_mask: u32 = 0xff_ffff
 
 pub type Color = red | yellow | green | blue

@@ -9,7 +9,8 @@ const max_balls = 8_000_000
 pub type BallCount = Int where 1 <= it <= max_balls
 
 // Even the largest rack can't use more than this.
-pub type BlockCount = Int where 1 <= it <= 2 * max_balls
+pub const max_blocks = 2 * max_balls
+pub type BlockCount = Int where 1 <= it <= max_blocks
 
 // What's left out is chosen to suit the number of balls.
 pub data Plan {

@@ -8,7 +8,7 @@
 import ./heap { Address }
 import ./world { Seat, World }
 
-const max_step = 1_000_000_000
+pub const max_step = 1_000_000_000
 pub type Step = Int where -max_step <= it <= max_step
 
 // Free blocks that rise by one.

@@ -1,0 +1,149 @@
+// Reads a snapshot a line at a time, and refuses the first line that makes it wrong.
+import ./ball { Axis, Ball, Cargo, Color, Number, fuse_length, max_number }
+import ./cuts { Side, max_side }
+import ./heap { Address }
+import ./rack { max_blocks }
+import ./snapshot { Step, max_step }
+import ./world { Clash, Draft, Seat, World }
+
+pub data Mistake { reason: LogLine }
+
+// Which line comes next, and what the earlier ones said.
+pub type Loader =
+  | wants_table
+  | wants_step(width: Side, height: Side)
+  | wants_blocks(width: Side, height: Side, step: Step)
+  | wants_ball_or_free(Draft)
+  | wants_nothing(Draft)
+
+pub fn Loader.new() -> Loader { :wants_table }
+
+// Takes a line without its ending.
+pub fn Loader.read(edit self, line: [u8]) fails Mistake {
+  var words = Words(line.cut('#').0)
+  if words.is_empty() { return }
+
+  keyword = words.next()
+  match edit self {
+    :wants_table if keyword == "table" => {
+      width = number_in(words.next(), 1, max_side, "the width")
+      height = number_in(words.next(), 1, max_side, "the height")
+      self = :wants_step(width, height)
+    }
+    :wants_step(width, height) if keyword == "step" => {
+      step = number_in(words.next(), -max_step, max_step, "the step")
+      self = :wants_blocks(width, height, step)
+    }
+    :wants_blocks(width, height, step) if keyword == "blocks" => {
+      capacity = number_in(words.next(), 1, max_blocks, "the number of blocks")
+      self = :wants_ball_or_free(Draft(width, height, step, capacity))
+    }
+    :wants_ball_or_free(draft) if keyword == "ball" => {
+      seat = read_seat(edit words, draft)
+      draft.add_ball(seat) catch clash { fail used_twice(clash) }
+    }
+    :wants_ball_or_free(draft) if keyword == "free" => {
+      read_free_list(edit words, edit draft)
+      self = :wants_nothing(draft)
+    }
+    else => fail Mistake { reason: "expected {@wanted()}" }
+  }
+
+  if not words.is_empty() { fail Mistake { reason: "there are too many words" } }
+}
+
+// Call this after the last line.
+pub fn Loader.finish(self) -> World fails Mistake {
+  :wants_nothing(draft) = self
+    else fail Mistake { reason: "the snapshot ends early: expected {@wanted()}" }
+  draft.build()
+}
+
+fn Loader.wanted(self) -> LogLine {
+  match self {
+    :wants_table => "a `table` line"
+    :wants_step(_, _) => "a `step` line"
+    :wants_blocks(_, _, _) => "a `blocks` line"
+    :wants_ball_or_free(_) => "a `ball` or `free` line"
+    :wants_nothing(_) => "nothing after `free`"
+  }
+}
+
+fn read_seat(edit words: Words, draft: Draft) -> Seat fails Mistake {
+  block = block_in(words.next(), draft)
+  x = number_in(words.next(), 0, draft.width - 1, "the column")
+  y = number_in(words.next(), 0, draft.height - 1, "the row")
+  number = Number(number_in(words.next(), 0, max_number, "the ball's number"))
+  color = Color.from_name(words.next().utf8_lossy())
+    else fail Mistake { reason: "the color must be red, yellow, green or blue" }
+  cargo: Cargo? = if words.is_empty() { none } else { read_cargo(edit words, number) }
+  Seat { block, x, y, ball: Ball { number, color, cargo } }
+}
+
+fn read_cargo(edit words: Words, carrier: Number) -> Cargo fails Mistake {
+  passenger = Number(number_in(words.next(), 0, max_number, "the passenger's number"))
+  if passenger <= carrier {
+    fail Mistake { reason: "passenger {passenger} isn't higher than its carrier, {carrier}" }
+  }
+
+  axis = Axis.from_name(words.next().utf8_lossy())
+    else fail Mistake { reason: "the axis must be across or down" }
+  Cargo { passenger, axis, fuse: u8(number_in(words.next(), 0, fuse_length - 1, "the fuse")) }
+}
+
+fn read_free_list(edit words: Words, edit draft: Draft) fails Mistake {
+  while not words.is_empty() {
+    (before, after) = words.next().cut('-')
+    first = block_in(before, draft)
+    last = if after is some(word) { block_in(word, draft) } else { first }
+    if after is not none and last <= first {
+      fail Mistake { reason: "the run {first}-{last} doesn't rise" }
+    }
+
+    for block in first..=last {
+      draft.add_free(Address(block)) catch clash { fail used_twice(clash) }
+    }
+  }
+
+  if draft.unnamed_block() is some(block) {
+    fail Mistake { reason: "block {block} has no ball, and isn't free" }
+  }
+}
+
+fn used_twice(clash: Clash) -> Mistake {
+  match clash {
+    :block(block) => Mistake { reason: "block {block} is named twice" }
+    :cell(x, y) => Mistake { reason: "the cell at column {x}, row {y} is used twice" }
+    :number(number) => Mistake { reason: "the number {number} is used twice" }
+  }
+}
+
+fn block_in(word: [u8], draft: Draft) -> Address fails Mistake {
+  Address(number_in(word, 0, draft.capacity - 1, "a block"))
+}
+
+fn number_in(word: [u8], low: Int, high: Int, what: Literal) -> Int fails Mistake {
+  has_stray_sign = word.starts_with("+") or (word.starts_with("-") and low >= 0)
+  if not has_stray_sign and word.to_int() is some(number) and low <= number <= high {
+    return number
+  }
+
+  fail Mistake { reason: "{what} must be {low} to {high}" }
+}
+
+const blanks = ascii_set(" \t")
+
+// What's left of a line, from the start of its next word.
+type Words { rest: [u8] }
+
+fn Words.new(text: [u8]) -> Words { Words { rest: text[text.skip(0, blanks)..] } }
+
+fn Words.is_empty(self) -> Bool { @rest.is_empty() }
+
+// Past the end of the line, the word is empty, which no value may be.
+fn Words.next(edit self) -> [u8] {
+  text = @rest
+  end = text.find_in(blanks) else text.size
+  @rest = text[text.skip(end, blanks)..]
+  text[..end]
+}
