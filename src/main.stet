@@ -2,6 +2,7 @@ import cli
 import io
 import ./cuts { Side }
 import ./display { Display }
+import ./loader { Loader, Mistake }
 import ./rack { BallCount, BlockCount, Plan }
 import ./snapshot { Step }
 import ./trip { Report }
@@ -13,21 +14,29 @@ type StepCount = Int where it >= 0
 // of the heap is as it began. In the pictures, o is a ball, @ is a merged pair and _ is a free
 // block.
 data Options {
-  balls: BallCount = 100,  // how many balls to rack
+  balls: BallCount?,       // how many balls to rack (100 by default)
   steps: StepCount?,       // how far to run before turning back (200 by default)
-  to: Step?,               // run one way, forward or backward, to this step, and print a snapshot
   blocks: BlockCount?,     // the heap's size; by default it's too large to fill
   width: Side?,            // the table's columns; by default they suit the rack
   height: Side?,           // the table's rows
-  seed: Int = 1,           // chooses which balls start out merged
+  seed: Int?,              // chooses which balls start out merged (1 by default)
+  load: cli.FileOrDash?,   // start from this snapshot instead of the rack; - is standard input
+  to: Step?,               // run one way to this step, and print a snapshot
   watch: Bool,             // show every step, as an animation
   delay: Duration = 40ms,  // the time between the animation's frames
-} where to is none or steps is none, "--to can't be used with --steps"
+}
+  where to is none or steps is none, "--to can't be used with --steps",
+    load is none or balls is none, "--load can't be used with --balls",
+    load is none or blocks is none, "--load can't be used with --blocks",
+    load is none or width is none, "--load can't be used with --width",
+    load is none or height is none, "--load can't be used with --height",
+    load is none or seed is none, "--load can't be used with --seed"
 
 Options is cli.Cli {
   balls as "-n --balls N",
   steps as "-s --steps N",
   blocks as "-b --blocks N",
+  load as "--load FILE",
   to as "--to STEP",
   watch as "-w --watch"
 }
@@ -57,7 +66,7 @@ fn main() -> u8 {
 }
 
 // The trip is a parameter so that a test can pass one that goes wrong.
-fn command(make: fn(Options) -> Report fails rack.Misfit | io.Error) -> u8 {
+fn command(make: fn(Options) -> Report fails rack.Misfit | Mistake | io.Error) -> u8 {
   // Whenever a report is printed, the exit code gives the same verdict.
   claim every print_report(report, _) returned _ {
     result == if report.wrong_bytes == 0 { 0 } else { 1 }
@@ -74,6 +83,7 @@ fn command(make: fn(Options) -> Report fails rack.Misfit | io.Error) -> u8 {
     match e {
       cli.Error(error) => cli.report(error)
       rack.Misfit(misfit) => io.report(2, "backspin: {misfit}")
+      Mistake(mistake) => io.report(2, "backspin: {mistake.reason}")
       io.Error { reason: :closed, .. } => 141  // The reader left, as with `| head`.
       io.Error(error) => io.report(3, "backspin: output was lost: {error}")
     }
@@ -90,8 +100,32 @@ fn read_options() -> Options? {
 }
 
 fn starting_world(options: Options) -> World {
+  if options.load is some(file) { return load_snapshot(file.path()) }
+
   Options { balls, blocks, width, height, seed, .. } = options
-  rack.set_up(Plan { balls, blocks, width, height, seed })
+  rack.set_up(Plan {
+    balls: balls else 100,
+    blocks,
+    width,
+    height,
+    seed: seed else rack.default_seed,
+  })
+}
+
+// Reads standard input if there's no path. It lets no io.Error out, since that means lost output.
+fn load_snapshot(path: Path?) -> World fails Mistake {
+  var loading = Loader(), line_number = 0
+  io.reader_or_stdin(path).each_line(line => {
+    line_number += 1
+    loading.read(line)
+  }) catch e {
+    match e {
+      Mistake(mistake) => fail Mistake { reason: "line {line_number}: {mistake.reason}" }
+      io.Error(error) => fail Mistake { reason: "can't read the snapshot: {error}" }
+    }
+  }
+
+  loading.finish()
 }
 
 fn make_trip(options: Options) -> Report {

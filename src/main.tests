@@ -1,6 +1,6 @@
 // These tests run the real main on a simulated machine.
 import tasks
-import server/scenarios { CommandResult, run_command, start_command }
+import server/scenarios { CommandResult, run_command, start_command, write_file }
 
 fn with_tool(scene: fn()) { scenarios.run(main, autostart: false, scene) }
 
@@ -85,6 +85,11 @@ test "options that can't work are refused" with scenarios {
     ("--to 1000000001", "--to must be -1000000000 to 1000000000 (see --help)"),
     ("--to -1000000001", "--to must be -1000000000 to 1000000000 (see --help)"),
     ("--to 5 --steps 200", "--to can't be used with --steps (see --help)"),
+    ("--load - --balls 100", "--load can't be used with --balls (see --help)"),
+    ("--load - --blocks 200", "--load can't be used with --blocks (see --help)"),
+    ("--load - --width 64", "--load can't be used with --width (see --help)"),
+    ("--load - --height 16", "--load can't be used with --height (see --help)"),
+    ("--load - --seed 1 --to 0", "--load can't be used with --seed (see --help)"),
     ("--steps -1", "--steps must be at least 0 (see --help)"),
   )
 
@@ -98,6 +103,7 @@ test "help is printed, and nothing is run" with scenarios {
     result = run_command(each("--help", "-h"))
     expect result.exit_code == 0 and result.stderr == ""
     expect result.stdout.starts_with("usage: backspin [options]\nRuns billiard balls forward")
+    expect result.stdout.contains("\n  --load FILE ") and result.stdout.contains("\n  --to STEP ")
     expect result.stdout.ends_with("\n  -h, --help\n")
   })
 }
@@ -240,5 +246,186 @@ test "a full heap ends a one-way run with the last whole step's output" with sce
       stdout: last_whole.stdout,
       stderr: "backspin: the heap was too full for step 47\n",
     }
+  })
+}
+
+test "another run takes a snapshot back to the rack" with scenarios {
+  racked = """
+    table 7 4
+    step 0
+    blocks 12
+    ball 0 3 0 0 red 1 down 8
+    ball 1 2 1 2 yellow
+    ball 2 3 1 4 yellow 5 across 1
+    ball 3 4 1 6 yellow
+    ball 4 2 2 8 green 9 down 13
+    ball 5 3 2 10 green 11 down 10
+    free 6-11
+
+    """
+
+  with_tool(() => {
+    expect run_command("--load - --to 0", input: six_at_150) == CommandResult { stdout: racked }
+    expect run_command("--balls 6 --width 7 --height 4 --to 0") == CommandResult { stdout: racked }
+  })
+}
+
+test "a collision can be set up by hand" with scenarios {
+  text = "# Two reds are about to merge.\r\ntable 6 4\r\nstep 0\nblocks  7\n\nball 3 1 1 7 red\nball 0\t2 1 9 red  # the passenger\nball 6 4 2 0 blue\nfree 4 5 1-2"
+  with_tool(() => {
+    write_file("pair.txt", each("", "\u{feff}") + text)
+    expect run_command("--load pair.txt --to 1") == CommandResult {
+      stdout: "table 6 4\nstep 1\nblocks 7\nball 3 1 2 7 red 9 down 0\nball 6 3 1 0 blue\nfree 0 4-5 1-2\n",
+    }
+  })
+}
+
+test "the heap can fill on the way backward" with scenarios {
+  with_tool(() => {
+    write_file("tight.txt", "table 6 4\nstep 1\nblocks 1\nball 0 2 1 7 blue 9 across 3\nfree\n")
+    expect run_command("--load tight.txt --to -10") == CommandResult {
+      exit_code: 4,
+      stdout: "table 6 4\nstep -2\nblocks 1\nball 0 0 1 7 blue 9 across 0\nfree\n",
+      stderr: "backspin: the heap was too full for step -3\n",
+    }
+  })
+}
+
+test "a round trip from a snapshot names the table's steps, and counts its own" with scenarios {
+  stdout = """
+    The start, at step 1,000
+    ┌──────┐
+    │      │
+    │ @    │
+    │      │
+    │      │
+    └──────┘
+    Heap: 1 of 1 in use. No block is free.
+    @
+
+    The turning point, at step 1,002
+    ┌──────┐
+    │      │
+    │   @  │
+    │      │
+    │      │
+    └──────┘
+    Heap: 1 of 1 in use. No block is free.
+    @
+
+    Back again, at step 1,000
+    ┌──────┐
+    │      │
+    │ @    │
+    │      │
+    │      │
+    └──────┘
+    Heap: 1 of 1 in use. No block is free.
+    @
+
+    The heap was too full for step 1,003, so the run turned back early.
+    Forward:  2 steps, with 0 splits and 0 merges.
+              2 of the heap's 20 bytes had changed.
+    Backward: 2 steps, by the inverse rules.
+    OK: all 20 bytes match the start, free list included.
+
+    """
+
+  with_tool(() => {
+    write_file("late.txt", "table 6 4\nstep 1000\nblocks 1\nball 0 1 1 7 blue 9 across 12\nfree\n")
+    expect run_command("--load late.txt --steps 10") == CommandResult { stdout }
+    expect run_command("--load late.txt --to 1010").stderr
+      == "backspin: the heap was too full for step 1003\n"
+  })
+}
+
+test "a snapshot can be watched as it runs backward" with scenarios {
+  stdout = """
+    The start, at step 1
+    ┌──────┐
+    │      │
+    │      │
+    │ @    │
+    │      │
+    └──────┘
+    Heap: 1 of 5 in use. Free list: 0 → 4 → 1 …
+    ___@_
+
+    Running backward, at step 0
+    ┌──────┐
+    │      │
+    │ oo   │
+    │      │
+    │      │
+    └──────┘
+    Heap: 2 of 5 in use. Free list: 4 → 1 → 2
+    o__o_
+
+    Running backward, at step -1
+    ┌──────┐
+    │o  o  │
+    │      │
+    │      │
+    │      │
+    └──────┘
+    Heap: 2 of 5 in use. Free list: 4 → 1 → 2
+    o__o_
+
+
+    """
+
+  with_tool(() => {
+    write_file(
+      "merged.txt",
+      "table 6 4\nstep 1\nblocks 5\nball 3 1 2 7 red 9 down 0\nfree 0 4 1-2\n",
+    )
+    expect run_command("--load merged.txt --to -1 --watch") == CommandResult { stdout }
+  })
+}
+
+test "a table with no balls makes the usual round trip, even from the last step" with scenarios {
+  with_tool(() => {
+    write_file("empty.txt", "table 6 4\nstep 1000000000\nblocks 2\nfree 0-1\n")
+    expect_report("--load empty.txt", [
+      "Forward:  200 steps, with 0 splits and 0 merges.",
+      "          0 of the heap's 36 bytes had changed.",
+      "Backward: 200 steps, by the inverse rules.",
+      "OK: all 36 bytes match the start, free list included.",
+    ])
+  })
+}
+
+test "a wrong snapshot is refused with no output, and every line is counted" with scenarios {
+  (text, message) = each(
+    (
+      "# Block 1 is both in use and free.\ntable 6 4\nstep 0\nblocks 4\n\nball 1 1 1 7 red\nfree 0-3\n",
+      "line 7: block 1 is named twice",
+    ),
+    ("\r\n\r\nstep 0", "line 3: expected a `table` line"),
+    ("table 6 4\nstep 0\n", "the snapshot ends early: expected a `blocks` line"),
+    ("", "the snapshot ends early: expected a `table` line"),
+  )
+
+  with_tool(() => {
+    write_file("wrong.txt", text)
+    expect run_command("--load wrong.txt {each("", "--to 0", "--watch")}")
+      == CommandResult { exit_code: 2, stderr: "backspin: {message}\n" }
+  })
+}
+
+test "bytes that aren't UTF-8 are only allowed in a comment" with scenarios {
+  (start, latin) = ("table 1 1\nstep 0\nblocks 1\nball 0 0 0 0 red", [u8(0xe9)])
+  with_tool(() => {
+    expect run_command("--load - --to 0", input: concat([start, "#", latin, "\nfree"]))
+      == CommandResult { stdout: "{start}\nfree\n" }
+    expect run_command("--load - --to 0", input: concat([start, latin, "\nfree"])).exit_code == 2
+  })
+}
+
+test "a snapshot that can't be read isn't taken for lost output" with scenarios {
+  with_tool(() => {
+    result = run_command(each("--load missing.txt", "--load missing.txt --to 0", "--load ."))
+    expect result.exit_code == 2 and result.stdout == ""
+    expect result.stderr.starts_with("backspin: can't read the snapshot: ")
   })
 }

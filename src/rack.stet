@@ -12,13 +12,15 @@ pub type BallCount = Int where 1 <= it <= max_balls
 pub const max_blocks = 2 * max_balls
 pub type BlockCount = Int where 1 <= it <= max_blocks
 
+pub const default_seed = 1
+
 // What's left out is chosen to suit the number of balls.
 pub data Plan {
   balls: BallCount,
   blocks: BlockCount? = none,
   width: Side? = none,
   height: Side? = none,
-  seed: Int = 1,
+  seed: Int = default_seed,
 }
 
 pub type Misfit = heap_too_small(balls: Int) | table_too_small(width: Int, height: Int)

@@ -6,6 +6,9 @@ import ./world { Traffic, World, step_is_undone }
 pub type Stage = start | going | turning | returning | home
 
 pub data Report {
+  // The table's own number for the step where the trip began.
+  start_step: Int,
+
   // There are fewer steps than were asked for only if the heap was full.
   steps: Int,
   traffic: Traffic,
@@ -56,6 +59,7 @@ pub fn run<E>(edit world: World, steps: Int, watch: fn(World, Stage) fails E) ->
     result.steps == max(steps, 0) or (result.steps < steps and World.step failed _)
   }
 
+  start_step = world.time
   start = world.heap.bytes()  // This copy is only ever compared with.
   var taken = 0, total = Traffic {}
   spec var path: List<World> = [world]
@@ -87,7 +91,14 @@ pub fn run<E>(edit world: World, steps: Int, watch: fn(World, Stage) fails E) ->
 
   watch(world, :home)
   wrong_bytes = bytes_changed(world, start)
-  Report { steps: taken, traffic: total, heap_size: start.size, changed_bytes, wrong_bytes }
+  Report {
+    start_step,
+    steps: taken,
+    traffic: total,
+    heap_size: start.size,
+    changed_bytes,
+    wrong_bytes,
+  }
 }
 
 // Runs forward or backward to this step. If the heap fills first, it stays at the last whole step,
@@ -142,9 +153,8 @@ pub fn Report.summary(self, steps_wanted: Int) -> Text {
 
   var text = ""
   if @steps < steps_wanted {
-    text.add(
-      "The heap was too full for step {(@steps + 1).with_commas()}, so the run turned back early.\n"
-    )
+    not_reached = (@start_step + @steps + 1).with_commas()
+    text.add("The heap was too full for step {not_reached}, so the run turned back early.\n")
   }
 
   text.add("Forward:  {steps}, with {splits} and {merges}.\n")

@@ -78,6 +78,7 @@ test "the final comparison looks at every byte of the world's heap" {
 
 test "a heap that didn't come back is reported" {
   report = Report {
+    start_step: 0,
     steps: 1,
     traffic: Traffic {},
     heap_size: 1604,
