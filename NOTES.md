@@ -41,6 +41,7 @@
 - If `--to` fills the heap and its output is lost too, it exits with 3 or 141, and not with 4.
 - A snapshot's numbers are decimal digits, and may have leading zeros. Only the step may have a minus
   sign, and nothing may have a plus sign. Its words are in lower case.
-- Only spaces and tabs part a snapshot's words. A comment may hold any bytes, and a byte-order mark at
-  the start is ignored. A line may be of any length that fits in memory.
+- Only spaces and tabs part a snapshot's words. A CR at the end of a line is ignored, even with no LF
+  after it, and so is a byte-order mark at the start of the text. A comment may hold any bytes.
+- A snapshot's line may be of any length that fits in memory.
 - A round trip from a snapshot may pass step 1,000,000,000, since it prints no snapshot.

@@ -18,9 +18,9 @@ pub type Loader =
 
 pub fn Loader.new() -> Loader { :wants_table }
 
-// Takes a line without its ending.
+// Takes a line without its LF. A CR may be left, as when a shell's `$(…)` has cut off the last LF.
 pub fn Loader.read(edit self, line: [u8]) fails Mistake {
-  var words = Words(line.cut('#').0)
+  var words = Words((line.strip_suffix("\r") else line).cut('#').0)
   if words.is_empty() { return }
 
   keyword = words.next()

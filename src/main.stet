@@ -20,7 +20,7 @@ data Options {
   width: Side?,            // the table's columns; by default they suit the rack
   height: Side?,           // the table's rows
   seed: Int?,              // chooses which balls start out merged (1 by default)
-  load: cli.FileOrDash?,   // start from this snapshot instead of the rack; - is standard input
+  load: cli.FileOrDash?,   // start from a snapshot instead of the rack
   to: Step?,               // run one way to this step, and print a snapshot
   watch: Bool,             // show every step, as an animation
   delay: Duration = 40ms,  // the time between the animation's frames

@@ -280,6 +280,13 @@ test "a collision can be set up by hand" with scenarios {
   })
 }
 
+test "a snapshot with CRLF may end anywhere in its last line's ending" with scenarios {
+  input = six_at_150.trim_end().replace("\n", "\r\n") + each("", "\r", "\r\n")
+  with_tool(() => {
+    expect run_command("--load - --to 150", input) == CommandResult { stdout: six_at_150 }
+  })
+}
+
 test "the heap can fill on the way backward" with scenarios {
   with_tool(() => {
     write_file("tight.txt", "table 6 4\nstep 1\nblocks 1\nball 0 2 1 7 blue 9 across 3\nfree\n")
