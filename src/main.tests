@@ -77,6 +77,20 @@ test "an animation keeps no frames" with scenarios {
   })
 }
 
+fn whole_main_in_little_memory() -> u8 {
+  tasks.isolated(limits: tasks.Limits { memory: 16 << 10 }, () => main()) catch stop {
+    panic("the run was stopped: {stop}")
+  }
+}
+
+test "a one-way run keeps nothing from step to step" with scenarios {
+  target = each(50_000, -50_000)
+  scenarios.run(whole_main_in_little_memory, autostart: false, () => {
+    result = run_command("--balls 9 --width 6 --height 5 --to {target}")
+    expect result.exit_code == 0 and result.stdout.contains("\nstep {target}\n")
+  })
+}
+
 test "options that can't work are refused" with scenarios {
   (arguments, message) = each(
     ("--blocks 99", "--blocks must be at least 100, since each ball needs one"),

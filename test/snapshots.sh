@@ -1,0 +1,23 @@
+#!/bin/sh
+# Saves and loads large tables with the built program, $PROGRAM.
+set -eu
+
+# Each of these takes under 0.1 s in a release. The limit leaves room for a busy machine.
+timeout 5 "$PROGRAM" --balls 100000 --to 0 > start
+timeout 5 "$PROGRAM" --load start --to 0 > loaded
+cmp start loaded
+
+# One run goes out, and another comes back.
+"$PROGRAM" --balls 100000 --to 100 | "$PROGRAM" --load - --to 0 > back
+cmp start back
+
+# The largest rack, on the largest heap.
+"$PROGRAM" --balls 8000000 --to 0 > largest
+[ "$(tail -n 1 largest)" = "free 8000000-15999999" ]
+"$PROGRAM" --load largest --to 0 | cmp largest -
+rm largest
+
+# The longest free list, written out on one line.
+{ printf 'table 1 1\nstep 0\nblocks 16000000\nfree '; seq -s ' ' 0 15999999; } |
+  "$PROGRAM" --load - --to 0 > empty
+[ "$(tail -n 1 empty)" = "free 0-15999999" ]
