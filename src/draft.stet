@@ -16,6 +16,44 @@ pub type Draft {
   used_cells: Set<Cell> = Set(),
   used_numbers: BitSet = BitSet(),
 }
+  // No two balls have the same block, cell or number.
+  claim every j in 0..@seats.size {
+    every i in 0..j { @seats[i].is_apart_from(@seats[j]) }
+  }
+  // No block is free twice, or is free and has a ball.
+  claim every j, block in @free {
+    block < @capacity and every i in 0..j { @free[i] != block }
+  }
+  claim every seat in @seats {
+    seat.fits(@width, @height, @capacity) and not @free.has(seat.block)
+  }
+  // The sets keep up with the lists.
+  claim every block: Address {
+    @named_blocks.has(block) == (@free.has(block) or any seat in @seats { seat.block == block })
+  }
+  claim every seat in @seats {
+    @used_cells.has(seat.cell(@width))
+      and @used_numbers.has(seat.ball.number)
+      and @used_numbers.has(highest_number(seat.ball))
+  }
+
+spec fn Seat.fits(self, width: Side, height: Side, capacity: Capacity) -> Bool {
+  @block < capacity and 0 <= @x < width and 0 <= @y < height
+}
+
+spec fn Seat.is_apart_from(self, other: Seat) -> Bool {
+  (low, high) = (other.ball.number, highest_number(other.ball))
+  @block != other.block
+    and (@x != other.x or @y != other.y)
+    and @ball.number != low
+    and @ball.number != high
+    and highest_number(@ball) != low
+    and highest_number(@ball) != high
+}
+
+spec fn highest_number(ball: Ball) -> Number {
+  if ball.cargo is some(cargo) { cargo.passenger } else { ball.number }
+}
 
 pub fn Draft.new(width: Side, height: Side, time: Int, capacity: Capacity) -> Draft {
   Draft { width, height, time, capacity }
@@ -23,6 +61,8 @@ pub fn Draft.new(width: Side, height: Side, time: Int, capacity: Capacity) -> Dr
 
 pub fn Draft.add_ball(edit self, seat: Seat) fails Clash {
   require seat.block < @capacity, 0 <= seat.x < @width, 0 <= seat.y < @height
+  claim @free == old @free and @seats == if succeeds { old @seats + [seat] } else { old @seats }
+  claim never panics
 
   Seat { block, x, y, ball } = seat
   cell = cell_number(x, y, @width)
@@ -43,6 +83,8 @@ pub fn Draft.add_ball(edit self, seat: Seat) fails Clash {
 // Puts a block below those that are already free.
 pub fn Draft.add_free(edit self, block: Address) fails Clash {
   require block < @capacity
+  claim @seats == old @seats and @free == if succeeds { old @free + [block] } else { old @free }
+  claim never panics
 
   if @named_blocks.has(block) { fail Clash.block(block) }
   @named_blocks.add(block)
@@ -51,6 +93,9 @@ pub fn Draft.add_free(edit self, block: Address) fails Clash {
 
 // Returns the first block that has no ball and isn't free either.
 pub fn Draft.unnamed_block(self) -> Address? {
+  claim (result is none) == every block in 0..@capacity { @named_blocks.has(block) }
+  claim never panics
+
   for block in 0..@capacity {
     if not @named_blocks.has(block) { return Address(block) }
   }
@@ -60,13 +105,37 @@ pub fn Draft.unnamed_block(self) -> Address? {
 
 pub fn Draft.build(self) -> World {
   require @unnamed_block() is none
+  claim @describes(result)
+  claim never panics
 
   var heap = Heap.with_free_list(@capacity, @free), cells = empty_cells(@width, @height)
-  for seat in @seats {
+  for done, seat in @seats {
+    invariant @is_built_up_to(done, cells, heap)
+
+    proof seat_has_a_cell(seat, @width, @height)
     cell = cell_number(seat.x, seat.y, @width)
     heap.write(seat.block, pack(cell, seat.ball))
     cells[cell] = seat.block
   }
 
   World { width: @width, height: @height, heap, time: @time, cells }
+}
+
+// True if the world has this size, step and free list, and each of these balls in its block.
+pub spec fn Draft.describes(self, world: World) -> Bool {
+  world.width == @width
+    and world.height == @height
+    and world.time == @time
+    and world.heap.capacity() == @capacity
+    and world.heap.free_list() == @free.reversed()
+    and every seat in @seats { world.seat(seat.block) == seat }
+}
+
+// A draft that names every block leaves nothing out. It builds the world that it describes, to the
+// last byte.
+pub proof fn draft_is_everything(draft: Draft, world: World) {
+  require draft.unnamed_block() is none, draft.describes(world)
+  claim identical(draft.build(), world)
+
+  describes_one_world(draft, draft.build(), world)
 }

@@ -72,9 +72,22 @@ pub fn Heap.new(capacity: Capacity) -> Heap {
 // Makes a heap with just these blocks free, from the top of the stack down. The others are in use,
 // and cleared.
 pub fn Heap.with_free_list(capacity: Capacity, free: [Address]) -> Heap {
+  proved require every j, address in free {
+    address < capacity and every i in 0..j { free[i] != address }
+  }
+
+  claim result.capacity() == capacity and result.free_list() == free.reversed()
+  claim every address: Address {
+    result.is_in_use(address) == (address < capacity and not free.has(address))
+  }
+
+  claim never panics
+
   blocks = List.filled(capacity, Block { link: in_use, contents: cleared })
   var heap = Heap { top: null, blocks, stack: proof_only([]) }
-  for address in reverse free {
+  for at, address in reverse free {
+    invariant heap.capacity() == capacity and heap.free_list() == free[at..].reversed()
+
     heap.free(address) catch _ { panic("a free block is named twice, or isn't in the heap") }
   }
 

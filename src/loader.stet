@@ -14,12 +14,17 @@ pub type Loader =
   | wants_step(width: Side, height: Side)
   | wants_blocks(width: Side, height: Side, step: Step)
   | wants_ball_or_free(Draft)
-  | wants_nothing(Draft)
+  | wants_nothing(WholeDraft)
+
+type WholeDraft = Draft where it.unnamed_block() is none
 
 pub fn Loader.new() -> Loader { :wants_table }
 
 // Takes a line without its LF. A CR may be left, as when a shell's `$(…)` has cut off the last LF.
 pub fn Loader.read(edit self, line: [u8]) fails Mistake {
+  claim never panics
+  claim terminates
+
   var words = Words((line.strip_suffix("\r") else line).cut('#').0)
   if words.is_empty() { return }
 
@@ -54,6 +59,9 @@ pub fn Loader.read(edit self, line: [u8]) fails Mistake {
 
 // Call this after the last line.
 pub fn Loader.finish(self) -> World fails Mistake {
+  claim never panics
+  claim terminates
+
   :wants_nothing(draft) = self
     else fail Mistake { reason: "the snapshot ends early: expected {@wanted()}" }
   draft.build()

@@ -3,7 +3,14 @@
 // Every ball lives in a heap block, and a cell of the table only holds that block's address. A step
 // backward visits the squares in the opposite order to a step forward, so it meets each split and
 // merge with the free list just as that one left it.
-part draft, glide, guarantees, visit, proofs/gliding, proofs/seating, proofs/stepping
+part draft
+part glide
+part guarantees
+part visit
+part proofs/drafting
+part proofs/gliding
+part proofs/seating
+part proofs/stepping
 
 import bitset { BitSet }
 import masks

@@ -1,0 +1,55 @@
+// Why a draft builds just the world that it describes. None of this is compiled.
+part of world
+
+spec fn Seat.cell(self, width: Side) -> Cell { u32.wrap((@y + 1) * (width + 2) + @x + 1) }
+
+proof fn seat_has_a_cell(seat: Seat, width: Side, height: Side) {
+  require 0 <= seat.x < width, 0 <= seat.y < height
+
+  spec cell = seat.cell(width)
+  claim cell == (seat.y + 1) * (width + 2) + seat.x + 1 and cell < (width + 2) * (height + 2)
+  claim cell % (width + 2) == seat.x + 1 and cell / (width + 2) == seat.y + 1
+  claim is_on_table(cell, width, height)
+}
+
+// The first `done` balls are in their blocks and cells, and the other cells are empty.
+spec fn Draft.is_built_up_to(self, done: Int, cells: [Address], heap: Heap) -> Bool {
+  cells.size == (@width + 2) * (@height + 2) + strip_cells
+    and heap.capacity() == @capacity
+    and heap.free_list() == @free.reversed()
+    and (every block: Address {
+      heap.is_in_use(block) == (block < @capacity and not @free.has(block))
+    })
+    and (every i, seat in @seats {
+      if i < done {
+        cells.get(seat.cell(@width)) == seat.block
+          and heap.block(seat.block) == pack(seat.cell(@width), seat.ball)
+      }
+    })
+    and every cell, block in cells {
+      block == null or any i, seat in @seats { i < done and seat.cell(@width) == cell }
+    }
+}
+
+proof fn describes_one_world(draft: Draft, a: World, b: World) {
+  require draft.unnamed_block() is none, draft.describes(a), draft.describes(b)
+  claim identical(a, b)
+
+  prove every block: Address { a.heap.block(block) == b.heap.block(block) } by {
+    prove a.seat(block) == b.seat(block)
+    seat_decides_block(a, b, block)
+  }
+
+  heap.is_only_its_blocks(a.heap, b.heap)
+  world_has_no_history(a, b)
+}
+
+proof fn seat_decides_block(a: World, b: World, block: Address) {
+  require a.width == b.width, a.seat(block) == b.seat(block)
+  claim a.heap.block(block) == b.heap.block(block)
+
+  unfold is_seated(a.cells, a.heap, a.width, a.height)
+  unfold is_seated(b.cells, b.heap, b.width, b.height)
+  if a.heap.block(block) is some(contents) { unpacking_loses_nothing(contents) }
+  if b.heap.block(block) is some(contents) { unpacking_loses_nothing(contents) }
+}
