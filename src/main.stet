@@ -136,6 +136,20 @@ fn make_trip(options: Options) -> Report {
 
 // Returns the exit code.
 fn go_one_way(options: Options, target: Step) -> u8 {
+  // It exits with 0 just when it reached the step that was asked for.
+  claim before trip.run_to(_, step, _) { step == target }
+  claim if succeeds {
+    last trip.run_to returned missed and result == if missed is none { 0 } else { 4 }
+  }
+
+  // It prints frames or else one snapshot, which is taken after the run.
+  claim if options.watch { print_snapshot never called } else { Display.show never called }
+  claim if succeeds and not options.watch {
+    print_snapshot.calls.size == 1 and print_snapshot returned _
+  }
+
+  claim before print_snapshot(_) { trip.run_to returned _ }
+
   var world = starting_world(options)
   display = Display { is_watching: options.watch, delay: options.delay }
   not_reached = trip.run_to(edit world, target, (now, stage) => {

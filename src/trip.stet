@@ -1,4 +1,6 @@
 // The round trip, the check that ends it, and the run that only goes one way.
+part proofs/retracing
+
 import ./heap { Heap }
 import ./rules { Direction }
 import ./world { Traffic, World, step_is_undone }
@@ -42,6 +44,8 @@ pub fn run<E>(edit world: World, steps: Int, watch: fn(World, Stage) fails E) ->
     after World.step returned _ { bytes_changed called }
   }
 
+  claim if succeeds { result.start_step == (old world).time }
+
   // It comes back, whether or not the heap filled.
   claim if succeeds { identical(world, old world) and result.wrong_bytes == 0 }
   claim World.step(_, :backward) never failed
@@ -65,7 +69,7 @@ pub fn run<E>(edit world: World, steps: Int, watch: fn(World, Stage) fails E) ->
   spec var path: List<World> = [world]
   watch(world, :start)
   while taken < steps {
-    invariant is_path(path, old world, taken, world) and taken <= max(steps, 0)
+    invariant is_path(path, old world, taken, world, :forward) and taken <= max(steps, 0)
     invariant World.step(_, :backward).calls.size == 0
 
     traffic = world.step(:forward) catch _ { break }
@@ -105,26 +109,73 @@ pub fn run<E>(edit world: World, steps: Int, watch: fn(World, Stage) fails E) ->
 // and returns the first one that it didn't reach. It shows `watch` the world at the start and after
 // each step.
 pub fn run_to<E>(edit world: World, target: Int, watch: fn(World, Stage) fails E) -> Int? fails E {
-  direction: Direction = if target < world.time { :backward } else { :forward }
+  spec way = direction_to(target, from: (old world).time)
+
+  // It only takes whole steps, toward the target and never past it.
+  claim leads_to(old world, world, way)
+  claim min((old world).time, target) <= world.time <= max((old world).time, target)
+
+  // It only stops short for a full heap.
+  claim if succeeds { (result is none) == (world.time == target) }
+  claim if succeeds and result is some(step) {
+    not world.can_step(way) and step == world.time + (target - world.time).sign()
+  }
+
+  direction = direction_to(target, from: world.time)
+  proof route_leads(Route { worlds: [world] }, world, world, direction)
   watch(world, :start)
   while world.time != target {
+    invariant leads_to(old world, world, direction)
+    invariant min((old world).time, target) <= world.time <= max((old world).time, target)
+
+    spec before = world
     _ = world.step(direction) catch _ {
       return world.time + if direction == :forward { 1 } else { -1 }
     }
 
+    proof step_leads_on(old world, before, world, direction)
     watch(world, if direction == :forward { :going } else { :returning })
   }
 
   none
 }
 
+fn direction_to(target: Int, from: Int) -> Direction {
+  if target < from { :backward } else { :forward }
+}
+
+// Running back to the step where a run began gives exactly that start, even if the heap filled on
+// the way out. Nothing calls this.
+pub fn running_back_undoes_run(edit world: World, target: Int) {
+  claim identical(world, old world)
+  claim never panics
+
+  spec start = world
+  start_step = world.time
+  _ = run_to(edit world, target, (_, _) => {})
+  spec end = world
+  _ = run_to(edit world, start_step, (_, _) => {})
+  proof way_back_is_the_way_out(start, end, world, direction_to(target, from: start_step))
+}
+
 // The worlds that the way out passed through. Only the proof keeps them.
-spec fn is_path(path: [World], start: World, steps: Int, end: World) -> Bool {
+spec fn is_path(path: [World], start: World, steps: Int, end: World, direction: Direction) -> Bool {
   0 <= steps
     and path.size == steps + 1
     and identical(path[0], start)
     and identical(path[steps], end)
-    and every i in 0..steps { path[i + 1].follows(path[i], :forward) }
+    and every i in 0..steps { path[i + 1].follows(path[i], direction) }
+}
+
+// True if whole steps in this direction, or none, lead from one world to the other.
+pub spec fn leads_to(start: World, end: World, direction: Direction) -> Bool {
+  any route: Route { route.joins(start, end, direction) }
+}
+
+spec data Route { worlds: List<World> }
+
+spec fn Route.joins(self, start: World, end: World, direction: Direction) -> Bool {
+  is_path(@worlds, start, @worlds.size - 1, end, direction)
 }
 
 fn bytes_changed(world: World, start: [u8]) -> Int {
