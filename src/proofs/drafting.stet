@@ -36,11 +36,12 @@ proof fn describes_one_world(draft: Draft, a: World, b: World) {
   claim identical(a, b)
 
   prove every block: Address { a.heap.block(block) == b.heap.block(block) } by {
-    prove a.seat(block) == b.seat(block)
     seat_decides_block(a, b, block)
   }
 
   heap.is_only_its_blocks(a.heap, b.heap)
+
+  // So the heaps are the same, and they decide the cells.
   world_has_no_history(a, b)
 }
 
@@ -51,5 +52,4 @@ proof fn seat_decides_block(a: World, b: World, block: Address) {
   unfold is_seated(a.cells, a.heap, a.width, a.height)
   unfold is_seated(b.cells, b.heap, b.width, b.height)
   if a.heap.block(block) is some(contents) { unpacking_loses_nothing(contents) }
-  if b.heap.block(block) is some(contents) { unpacking_loses_nothing(contents) }
 }

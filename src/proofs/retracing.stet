@@ -45,10 +45,7 @@ proof fn time_passes(path: [World], direction: Direction, steps: Int) {
   decreases steps
   claim path[steps].time == path[0].time + if direction == :forward { steps } else { -steps }
 
-  if steps > 0 {
-    time_passes(path, direction, steps - 1)
-    unfold path[steps].follows(path[steps - 1], direction)
-  }
+  if steps > 0 { time_passes(path, direction, steps - 1) }
 }
 
 proof fn retraces(there: [World], again: [World], out: Direction, steps: Int) {
