@@ -19,7 +19,45 @@ free block, and what's too large for the screen is shaded by how full it is. The
     OK: all 3,204 bytes match the start, free list included.
 
 It exits with 0 if the heap matches, even if it filled up, with 1 if it doesn't match, with 2 for
-options that can't work, with 3 if output was lost, and with 102 if memory runs out.
+options that can't work or a snapshot that can't be loaded, with 3 if output was lost, with 4 if a
+full heap stopped `--to`, and with 102 if memory runs out.
+
+## Saving a table, and running it back
+`--to STEP` runs one way, forward or backward, and prints the table as a snapshot. `--load FILE`
+starts from one, so another run, which can't have kept a log, takes it back to the rack:
+
+    $ out/backspin --balls 6 --width 7 --height 4 --to 0 > start.txt
+    $ out/backspin --load start.txt --to 150 | tee saved.txt
+    table 7 4
+    step 150
+    blocks 12
+    ball 0 3 3 0 red 1 down 12
+    ball 1 0 3 2 yellow 6 across 14
+    ball 2 0 1 4 yellow 5 across 10
+    ball 4 5 3 8 green 9 across 6
+    ball 5 2 1 10 green 11 across 13
+    free 7-8 3 6 9-11
+    $ out/backspin --load saved.txt --to 0 | cmp - start.txt && echo same
+    same
+
+| Lines, in this order | What they give |
+|-|-|
+| `table WIDTH HEIGHT` | Each is 1 to 65000 |
+| `step STEP` | -1000000000 to 1000000000, as for `--to` |
+| `blocks COUNT` | 1 to 16000000 |
+| `ball BLOCK COLUMN ROW NUMBER COLOR` | One line for each ball. Places count from 0 at the top left. The number is 0 to 16777215, and the color is `red`, `yellow`, `green` or `blue` |
+| … `PASSENGER AXIS FUSE` | A merged ball's line goes on with a higher number, `across` or `down`, and 0 to 14 |
+| `free BLOCK FIRST-LAST …` | Every free block, from the top of the stack down. A run has to rise |
+
+You can edit a snapshot to set up a collision. The balls may be in any order, and blank lines, extra
+spaces or tabs, CRLF and comments from `#` on are ignored. Each block has to be named exactly once,
+and no cell or number twice. A wrong snapshot is refused, with the first line that makes it wrong.
+
+- `--load -` reads standard input. Without `--to`, it makes the usual round trip from the snapshot.
+- `--to` with `--watch` shows frames instead of the snapshot.
+- If the heap fills, `--to` ends with the last whole step's output, and names the next step on
+  standard error.
+- `--load` can't be used with the rack's options, or `--to` with `--steps`.
 
 ## How it works
 **The heap** (src/heap.stet) has blocks of 16 bytes, and its free list is a stack that's threaded
@@ -43,6 +81,9 @@ step. A ball heads into its square, so its position also gives its direction.
 opposite order, so each finds the very block that it needs on top of the stack. If a split finds the
 heap full, the part of the step that was done is run backward too, so a run stops at a whole step.
 Most squares take a fast path (src/glide.stet), and the rest a slow one (src/visit.stet).
+
+**A snapshot** is written by src/snapshot.stet. src/loader.stet reads its lines into a draft
+(src/draft.stet), which becomes a table once every block has been named.
 
 ## What's proved
 **The allocator** (src/heap.stet)
@@ -73,10 +114,24 @@ Most squares take a fast path (src/glide.stet), and the rest a slow one (src/vis
 - The verdict comes from a comparison that finds no difference exactly when the heap's bytes equal
   those at the start. Those bytes hold every block and the whole free list.
 - The report is the trip's own. Once it's printed, the command exits with 0 if it has no wrong
-  bytes, and otherwise with 1. Only `--help` exits with 0 without one.
+  bytes, and otherwise with 1. Only `--help` and `--to` exit with 0 without one.
 
-The proofs take the rules as they're written. They don't rule out a panic in the rack, the pictures
-or the trip's own code, or running out of memory.
+**A one-way run** (the same files), with the same exceptions
+- It takes whole steps toward the one that was asked for, and only stops short if the next would find
+  the heap full. It exits with 0 if it got there, and otherwise with 4.
+- Running a table back to the step where its run began gives exactly that start, even if the heap
+  filled. Saving and loading it on the way is only tested.
+
+**Loading** (src/loader.stet, src/draft.stet)
+- No lines, whatever their bytes, make the loader panic or loop forever. Reading the file and cutting
+  it into lines is only tested.
+- A loaded table has all that's proved of the whole table, so no block is shared or lost. No two of
+  its balls have one number, passengers included.
+- A draft that has a table's size, step, balls and free list builds exactly that table, to the last
+  byte. That a printed snapshot is accepted, and gives that draft, is only tested.
+
+The proofs take the rules as they're written. They don't rule out a panic in the rack, the pictures,
+the writing of a snapshot or the trip's own code, or running out of memory.
 
 ## What's also checked on each run
 These are proved to pass, and the program still checks them.
@@ -87,12 +142,15 @@ These are proved to pass, and the program still checks them.
 ## What's only tested
 - That the rules are the ones in the table above. The simulation is compared after each step with a
   plain model that shares no logic with it (src/model.tests).
-- That memory doesn't grow with the steps. The trip and the command each run 50,000 steps each way
-  under a limit that's too small for a log of one byte a step. With `--watch` it runs 2,000,
-  which shows that no frames are kept. That's all on a table of 9 balls.
+- That memory doesn't grow with the steps. The trip, the command and `--to` each run 50,000 steps
+  each way under a limit that's too small for a log of one byte a step. With `--watch` the command
+  runs 2,000, which shows that no frames are kept. That's all on a table of 9 balls.
+- That a printed snapshot loads as the same table and runs back to its start, on generated racks and
+  with 100,000 balls. The largest rack's is loaded and printed again (test/snapshots.sh).
+- Which texts are accepted or refused, and the line and the reason that are given.
 - That the fast path takes every square that has no cushion, split or merge.
 - That each frame of `--watch` fits its window, so that nothing scrolls.
 - The rack, the pictures, the report's words and counts, and exit codes 2, 3 and 141.
 - That allocating and freeing take constant time. Three million calls on a heap of a million blocks
   have 5 seconds, which rules out a search, but not a slight growth.
-- The speed, by test/full_size.sh, with a loose limit.
+- The speed, by test/full_size.sh and test/snapshots.sh, with loose limits.
