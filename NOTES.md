@@ -1,8 +1,10 @@
 # Notes
 
 ## Open questions
-- Should `backspin: the heap was too full for step N` have commas in N? It has none, like the other
-  messages on standard error, so N can be passed to `--to`. The round trip's report does have them.
+- What should `--cue` do if a loaded table already has the number 16777215, on a ball or a passenger,
+  as one that was saved with a cue ball does? The ticket doesn't list that among its refusals. But
+  with two of that number, the table's snapshot wouldn't load (rule 9), and the two wouldn't merge
+  like other balls. So it's refused like the others, even on a round trip.
 
 ## Rules that must always hold
 1. After the return trip, every byte of the heap is as it was at the start, free list included, and
@@ -19,13 +21,18 @@
    free list included.
 10. A snapshot, taken back to the step where its run began, gives exactly that start.
 11. No text, however wrong, crashes the command, puts two balls in one block or loses a block.
+12. Placing the cue ball leaves every other ball as it was, in its cell and its block, and the rest of
+    the free list in its order.
+13. Runs without `--cue` pay nothing for it, in output or in speed.
 
 ## Other rules
 - The "spawn" of SPEC.md is a split: a new ball only ever comes out of a merged one.
 - `--balls` counts the balls in the rack. About half of them start out as merged pairs, which
   `--seed` chooses, and the same options always give the same run.
 - The table has to be wide enough for the rack's whole triangle, even if its last row is short.
-- By default the heap has two blocks for each racked ball, so it can't fill.
+- By default the heap has two blocks for each racked ball and one for a cue ball, so it can't fill.
+  The largest rack is already at the limit of `--blocks`, so its cue ball gets no block of its own.
+  That would only matter if all 8,000,000 started out merged.
 - A step stops at the first split that finds no free block, even if a merge later in that step would
   have freed one.
 - The limits on `--balls`, `--width` and `--height` come from the bits that a block has for a ball's
@@ -38,6 +45,7 @@
 - If standard output isn't a terminal, `--watch` prints every frame as plain text, without pauses.
   A terminal always gets the codes that move the cursor, so on one that can't, pipe the output.
 - If the reader of a pipe goes away, the command ends quietly with 141.
+- "too full for step N" has no commas in N on standard error, though the round trip's report has them.
 - If `--to` fills the heap and its output is lost too, it exits with 3 or 141, and not with 4.
 - A snapshot's numbers are decimal digits, and may have leading zeros. Only the step may have a minus
   sign, and nothing may have a plus sign. Its words are in lower case.
@@ -45,3 +53,5 @@
   after it, and so is a byte-order mark at the start of the text. A comment may hold any bytes.
 - A snapshot's line may be of any length that fits in memory.
 - A round trip from a snapshot may pass step 1,000,000,000, since it prints no snapshot.
+- The numbers in `--cue` may have leading zeros, but no sign. A rack or a snapshot that's wrong in
+  itself is refused for that, before the cue ball is tried on it.
