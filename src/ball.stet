@@ -22,6 +22,10 @@ pub data Cargo { passenger: Number, axis: Axis, fuse: Fuse }
 pub data Ball { number: Number, color: Color, cargo: Cargo? = none }
   where cargo is not some(load) or number < load.passenger
 
+pub fn Ball.has_number(self, number: Number) -> Bool {
+  @number == number or (@cargo is some(cargo) and cargo.passenger == number)
+}
+
 // A ball's position in the table's list of cells.
 pub type Cell = u32
 

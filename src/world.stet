@@ -82,6 +82,16 @@ pub fn World.seat(self, block: Address) -> Seat? {
   Seat { block, x: cell % @stride() - 1, y: cell / @stride() - 1, ball }
 }
 
+// True if a ball has this number, even as a passenger. It searches the whole heap.
+pub fn World.has_number(self, number: Number) -> Bool {
+  for block in 0..@heap.capacity() {
+    seat = @seat(Address(block)) else continue
+    if seat.ball.has_number(number) { return true }
+  }
+
+  false
+}
+
 inline fn World.ball_in(self, cell: Int) -> Ball? {
   require 0 <= cell < @cells.size
   claim result == occupant(@cells, @heap, cell)

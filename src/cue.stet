@@ -1,0 +1,35 @@
+// The cue ball: one more ball, which is put on a table before its run begins.
+import ./ball { Ball, max_number }
+import ./cuts { max_side }
+import ./world { World }
+
+// No racked ball has a number this high.
+const cue_ball = Ball { number: max_number, color: :red }
+
+// A column and a row of the largest table, counted from 0 at the top left.
+pub data Spot { x: Coordinate, y: Coordinate }
+pub type Coordinate = Int where 0 <= it < max_side
+
+pub type Foul = off_table(width: Int, height: Int) | cell_taken | number_taken | heap_full
+
+Foul is Shown {
+  fn text(self) -> LogLine {
+    match self {
+      :off_table(width, height) =>
+        "--cue is off the table, whose columns are 0 to {width - 1} and rows 0 to {height - 1}"
+      :cell_taken => "--cue names a cell that already has a ball"
+      :number_taken => "--cue needs the number {cue_ball.number}, but a ball already has it"
+      :heap_full => "--cue needs a free block, but the heap has none"
+    }
+  }
+}
+
+pub fn place(edit world: World, spot: Spot) fails Foul {
+  Spot { x, y } = spot
+  if x >= world.width or y >= world.height { fail Foul.off_table(world.width, world.height) }
+  if world.ball_at(x, y) is not none { fail Foul.cell_taken }
+
+  // A loaded table may have an earlier cue ball, and a snapshot with both wouldn't load.
+  if world.has_number(cue_ball.number) { fail Foul.number_taken }
+  world.place(x, y, cue_ball) catch _ { fail Foul.heap_full }
+}
