@@ -10,6 +10,21 @@ const cue_ball = Ball { number: max_number, color: :red }
 pub data Spot { x: Coordinate, y: Coordinate }
 pub type Coordinate = Int where 0 <= it < max_side
 
+pub Spot is Shown {
+  fn text(self) -> Text { "{@x},{@y}" }
+}
+
+pub Spot is FromText {
+  misfit = "must be COLUMN,ROW, each 0 to {max_side - 1}, with only a comma between them"
+
+  fn read(text: Str) -> Spot? {
+    (column, row) = text.cut(',')
+    Spot { x: try coordinate_in(column), y: try coordinate_in(try row) }
+  }
+}
+
+fn coordinate_in(word: Str) -> Coordinate? { Coordinate.of(try word.parse_digits(10)) }
+
 pub type Foul = off_table(width: Int, height: Int) | cell_taken | number_taken | heap_full
 
 Foul is Shown {

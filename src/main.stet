@@ -1,5 +1,6 @@
 import cli
 import io
+import ./cue { Foul, Spot }
 import ./cuts { Side }
 import ./display { Display }
 import ./loader { Loader, Mistake }
@@ -21,6 +22,7 @@ data Options {
   height: Side?,           // the table's rows
   seed: Int?,              // chooses which balls start out merged (1 by default)
   load: cli.FileOrDash?,   // start from a snapshot instead of the rack
+  cue: Spot?,              // add a red ball, number 16777215, before the run; 0,0 is the top left
   to: Step?,               // run one way to this step, and print a snapshot
   watch: Bool,             // show every step, as an animation
   delay: Duration = 40ms,  // the time between the animation's frames
@@ -37,6 +39,7 @@ Options is cli.Cli {
   steps as "-s --steps N",
   blocks as "-b --blocks N",
   load as "--load FILE",
+  cue as "--cue COLUMN,ROW",
   to as "--to STEP",
   watch as "-w --watch"
 }
@@ -66,7 +69,7 @@ fn main() -> u8 {
 }
 
 // The trip is a parameter so that a test can pass one that goes wrong.
-fn command(make: fn(Options) -> Report fails rack.Misfit | Mistake | io.Error) -> u8 {
+fn command(make: fn(Options) -> Report fails rack.Misfit | Mistake | Foul | io.Error) -> u8 {
   // Whenever a report is printed, the exit code gives the same verdict.
   claim every print_report(report, _) returned _ {
     result == if report.wrong_bytes == 0 { 0 } else { 1 }
@@ -84,6 +87,7 @@ fn command(make: fn(Options) -> Report fails rack.Misfit | Mistake | io.Error) -
       cli.Error(error) => cli.report(error)
       rack.Misfit(misfit) => io.report(2, "backspin: {misfit}")
       Mistake(mistake) => io.report(2, "backspin: {mistake.reason}")
+      Foul(foul) => io.report(2, "backspin: {foul}")
       io.Error { reason: :closed, .. } => 141  // The reader left, as with `| head`.
       io.Error(error) => io.report(3, "backspin: output was lost: {error}")
     }
@@ -100,6 +104,12 @@ fn read_options() -> Options? {
 }
 
 fn starting_world(options: Options) -> World {
+  var world = load_or_rack(options)
+  if options.cue is some(spot) { cue.place(edit world, spot) }
+  world
+}
+
+fn load_or_rack(options: Options) -> World {
   if options.load is some(file) { return load_snapshot(file.path()) }
 
   Options { balls, blocks, width, height, seed, .. } = options
@@ -109,6 +119,7 @@ fn starting_world(options: Options) -> World {
     width,
     height,
     seed: seed else rack.default_seed,
+    expects_cue_ball: options.cue is not none,
   })
 }
 

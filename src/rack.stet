@@ -21,6 +21,7 @@ pub data Plan {
   width: Side? = none,
   height: Side? = none,
   seed: Int = default_seed,
+  expects_cue_ball: Bool = false,
 }
 
 pub type Misfit = heap_too_small(balls: Int) | table_too_small(width: Int, height: Int)
@@ -44,7 +45,7 @@ pub fn set_up(plan: Plan) -> World fails Misfit {
   usual_height = max((rows * 8).ceil_div(5), 16)
   height = plan.height else usual_height
   width = plan.width else (4 * usual_height)
-  blocks = plan.blocks else (2 * plan.balls)
+  blocks = plan.blocks else min(2 * plan.balls + Int(plan.expects_cue_ball), max_blocks)
   if blocks < plan.balls { fail Misfit.heap_too_small(plan.balls) }
   if width < base or height < rows { fail Misfit.table_too_small(base, rows) }
 

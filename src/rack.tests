@@ -32,6 +32,12 @@ test "the seed decides the rack" {
   expect set_up(Plan { balls: 50, seed: 8 }).heap.bytes() != bytes
 }
 
+test "only the default heap gets a block for a cue ball" {
+  expect set_up(Plan { balls: 9 }).heap.capacity() == 18
+  expect set_up(Plan { balls: 9, expects_cue_ball: true }).heap.capacity() == 19
+  expect set_up(Plan { balls: 9, blocks: 18, expects_cue_ball: true }).heap.capacity() == 18
+}
+
 test "a rack that doesn't fit is refused" {
   expect set_up(Plan { balls: 9, blocks: 8 }) fails :heap_too_small(9)
   expect set_up(Plan { balls: 9, width: 4 }) fails :table_too_small(5, 3)
