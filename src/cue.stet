@@ -40,6 +40,32 @@ Foul is Shown {
 }
 
 pub fn place(edit world: World, spot: Spot) fails Foul {
+  spec before = old world
+  claim succeeds
+    == (spot.x < before.width
+      and spot.y < before.height
+      and before.ball_at(spot.x, spot.y) is none
+      and not before.uses_number(16_777_215)
+      and not before.heap.free_list().is_empty())
+
+  claim if succeeds {
+    world.only_adds(Ball { number: 16_777_215, color: :red }, spot.x, spot.y, before)
+  }
+
+  claim if fails { identical(world, before) }
+
+  // No ball on the table is knocked off or moved, and no number comes to be used twice.
+  claim every x in 0..before.width {
+    every y in 0..before.height {
+      if before.ball_at(x, y) is some(ball) {
+        world.ball_at(x, y) == ball and world.block_at(x, y) == before.block_at(x, y)
+      }
+    }
+  }
+
+  claim if before.has_distinct_numbers() { world.has_distinct_numbers() }
+  claim never panics
+
   Spot { x, y } = spot
   if x >= world.width or y >= world.height { fail Foul.off_table(world.width, world.height) }
   if world.ball_at(x, y) is not none { fail Foul.cell_taken }

@@ -22,6 +22,34 @@ pub proof fn no_block_is_lost(world: World, address: Address) {
   claim world.block_at(x, y) == address and world.ball_at(x, y) is not none
 }
 
+// True if a ball or a passenger has this number.
+pub spec fn World.uses_number(self, number: Number) -> Bool {
+  any block: Address {
+    @seat(block) is some(seat)
+      and (seat.ball.number == number or seat.ball.cargo?.passenger == number)
+  }
+}
+
+// True if no two balls have one number, passengers included. A snapshot only loads if so.
+pub spec fn World.has_distinct_numbers(self) -> Bool {
+  every a: Address {
+    every b: Address {
+      if a != b and @seat(a) is some(one) and @seat(b) is some(other) { one.is_apart_from(other) }
+    }
+  }
+}
+
+// True if this world is `before` with one more ball, in the block that was on top of the free list.
+// Every other ball has the same cell and block, and the rest of the free list has the same order.
+pub spec fn World.only_adds(self, ball: Ball, x: Int, y: Int, before: World) -> Bool {
+  block = @block_at(x, y)
+  @is_like(before)
+    and before.heap.free_list() == @heap.free_list() + [block]
+    and before.seat(block) is none
+    and @seat(block) == Seat { block, x, y, ball }
+    and every other: Address { other == block or @seat(other) == before.seat(other) }
+}
+
 // True if this single ball is on the table, alone or as part of a merged one.
 pub spec fn World.has(self, single: Ball) -> Bool {
   any cell in 0..@cells.size { count_in(single, occupant(@cells, @heap, cell)) > 0 }

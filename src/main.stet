@@ -104,6 +104,12 @@ fn read_options() -> Options? {
 }
 
 fn starting_world(options: Options) -> World {
+  // It places one cue ball if that was asked for, where it was asked for, and otherwise none.
+  claim before cue.place(_, spot) { options.cue == spot }
+  claim if succeeds and options.cue is not none {
+    cue.place.calls.size == 1 and cue.place returned _
+  }
+
   var world = load_or_rack(options)
   if options.cue is some(spot) { cue.place(edit world, spot) }
   world

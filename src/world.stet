@@ -84,6 +84,9 @@ pub fn World.seat(self, block: Address) -> Seat? {
 
 // True if a ball has this number, even as a passenger. It searches the whole heap.
 pub fn World.has_number(self, number: Number) -> Bool {
+  claim result == @uses_number(number)
+  claim never panics
+
   for block in 0..@heap.capacity() {
     seat = @seat(Address(block)) else continue
     if seat.ball.has_number(number) { return true }
@@ -115,6 +118,8 @@ pub fn World.place(edit self, x: Int, y: Int, ball: Ball) fails Full {
   require @ball_at(x, y) is none
   claim fails == (old self).heap.free_list().is_empty()
   claim if fails { identical(self, old self) } else { @ball_at(x, y) == ball }
+  claim if succeeds { @only_adds(ball, x, y, old self) }
+  claim never panics
 
   cell = @cell_at(x, y)
   address = @heap.allocate()
