@@ -55,3 +55,4 @@
 - A round trip from a snapshot may pass step 1,000,000,000, since it prints no snapshot.
 - The numbers in `--cue` may have leading zeros, but no sign. A rack or a snapshot that's wrong in
   itself is refused for that, before the cue ball is tried on it.
+- If `--cue` is given twice, only the last one counts, as with the other options.

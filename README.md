@@ -59,6 +59,35 @@ and no cell or number twice. A wrong snapshot is refused, with the first line th
   standard error.
 - `--load` can't be used with the rack's options, or `--to` with `--steps`.
 
+## Spoiling the way back with a cue ball
+`--cue COLUMN,ROW` puts one more ball on the table, racked or loaded, before the run begins. Add one
+to the table that was saved above, and the rack no longer forms. These are the last frames of two
+runs:
+
+    $ out/backspin --load saved.txt --to 0 --watch
+    $ out/backspin --load saved.txt --to 0 --watch --cue 4,1
+
+    Without it     With it
+    ┌───────┐      ┌───────┐
+    │   @   │      │       │
+    │  o@o  │      │      o│
+    │  @@   │      │ @ooo@ │
+    │       │      │ o oo  │
+    └───────┘      └───────┘
+
+The cue ball is a single red ball with the number 16777215, and takes the block on top of the free
+list. After that it's like any other ball. Here it ends up as a passenger:
+
+    $ out/backspin --load saved.txt --to 0 --cue 4,1 | grep 16777215
+    ball 3 1 2 1 red 16777215 down 7
+
+- Columns and rows count from 0 at the top left, as in a snapshot.
+- The table with the cue ball is the run's start, so a round trip comes back to that.
+- A rack's default heap gets one more block, up to the limit of `--blocks`. A heap whose size comes
+  from `--blocks` or a snapshot keeps that size.
+- It's refused if its cell is off the table or has a ball, if no block is free, or if a ball or a
+  passenger already has its number. So a table that was saved with a cue ball can't get a second.
+
 ## How it works
 **The heap** (src/heap.stet) has blocks of 16 bytes, and its free list is a stack that's threaded
 through the free ones. Allocating pops a block of zeros, and freeing pushes one. Neither erases
@@ -130,6 +159,16 @@ Most squares take a fast path (src/glide.stet), and the rest a slow one (src/vis
 - A draft that has a table's size, step, balls and free list builds exactly that table, to the last
   byte. That a printed snapshot is accepted, and gives that draft, is only tested.
 
+**The cue ball** (src/cue.stet, src/main.stet), for any table
+- It's placed if, and only if, its cell is on the table and empty, its number is unused and a block
+  is free. Otherwise nothing changes. Placing it never panics.
+- It's a single red ball with the number 16777215, in that cell and in the block that was on top of
+  the free list.
+- Every other ball stays as it was, in its cell and its block, and the rest of the free list keeps
+  its order. If no two balls had one number, no two do afterward.
+- The starting table gets one if `--cue` was given, and otherwise none. Reading the option's value,
+  and that the run then begins from that table, are only tested.
+
 The proofs take the rules as they're written. They don't rule out a panic in the rack, the pictures,
 the writing of a snapshot or the trip's own code, or running out of memory.
 
@@ -148,6 +187,8 @@ These are proved to pass, and the program still checks them.
 - That a printed snapshot loads as the same table and runs back to its start, on generated racks and
   with 100,000 balls. The largest rack's is loaded and printed again (test/snapshots.sh).
 - Which texts are accepted or refused, and the line and the reason that are given.
+- The default heap's extra block for a cue ball (test/cue.sh has the largest racks), and the reason
+  that's given when one is refused.
 - That the fast path takes every square that has no cushion, split or merge.
 - That each frame of `--watch` fits its window, so that nothing scrolls.
 - The rack, the pictures, the report's words and counts, and exit codes 2, 3 and 141.
