@@ -115,6 +115,11 @@ Most squares take a fast path (src/glide.stet), and the rest a slow one (src/vis
 (src/draft.stet), which becomes a table once every block has been named.
 
 ## What's proved
+The proofs cover what's done with a table. They leave out the two ends of a run: that it begins from
+the table that your options or snapshot describe, and that the pictures, snapshot and report show
+what happened. Those are only tested. The match between the code's rules and the list above is only
+tested too.
+
 **The allocator** (src/heap.stet)
 - Freeing a block that was just allocated restores the heap exactly, and so does allocating after a
   free.
@@ -127,37 +132,38 @@ Most squares take a fast path (src/glide.stet), and the rest a slow one (src/vis
 
 **The whole table** (src/guarantees.stet), for any table, balls and heap
 - No two living balls share a block, and every block in use belongs to a ball on the table.
-- A step, fast path and all, gives just what a plain sweep of the rules would (src/sweep.stet). It
-  fails only if that sweep would find the heap full, and then it changes nothing. It always ends,
-  and never panics unless the number of the step would overflow.
+- A step, fast path and all, is the same as applying the rules to each square in turn
+  (src/sweep.stet). It fails only if a split would find the heap full, and then it changes nothing.
+  It always ends, and never panics unless the number of the step would overflow.
 - After a step, the opposite step never finds the heap full, and restores every cell, every block
   and the free list.
 - A step never loses a ball, makes one up or changes its color.
 - The table keeps no history: its size, the number of the step and the heap's bytes decide all of
-  it. Its type also stops the program from copying it. That no other code keeps a log is only
-  tested.
+  it. That no other code keeps a log is only tested.
 
-**The trip** (src/trip.stet, src/main.stet), unless it's cut short by lost output or a panic
+**A round trip** (src/trip.stet, src/main.stet), unless it's cut short by lost output or a panic
 - It takes the steps that were asked for, and only turns back early if a step found the heap full.
 - It turns once, and comes back to exactly where it began, by as many steps backward.
-- The verdict comes from a comparison that finds no difference exactly when the heap's bytes equal
-  those at the start. Those bytes hold every block and the whole free list.
-- The report is the trip's own. Once it's printed, the command exits with 0 if it has no wrong
-  bytes, and otherwise with 1. Only `--help` and `--to` exit with 0 without one.
+- The verdict comes from comparing every byte of the heap with the start, free list included.
+- Once the report is printed, the command exits with 0 if those bytes matched, and otherwise with 1.
+  Only `--help` and `--to` exit with 0 without a report.
 
 **A one-way run** (the same files), with the same exceptions
 - It takes whole steps toward the one that was asked for, and only stops short if the next would find
-  the heap full. It exits with 0 if it got there, and otherwise with 4.
+  the heap full.
+- It exits with 0 if it got there, and otherwise with 4. Only part of that is proved: a run that
+  stopped short never exits with 0.
 - Running a table back to the step where its run began gives exactly that start, even if the heap
   filled. Saving and loading it on the way is only tested.
 
 **Loading** (src/loader.stet, src/draft.stet)
 - No lines, whatever their bytes, make the loader panic or loop forever. Reading the file and cutting
   it into lines is only tested.
-- A loaded table has all that's proved of the whole table, so no block is shared or lost. No two of
-  its balls have one number, passengers included.
-- A draft that has a table's size, step, balls and free list builds exactly that table, to the last
-  byte. That a printed snapshot is accepted, and gives that draft, is only tested.
+- All that's proved of the whole table holds for a loaded one, so no block is shared or lost.
+- No two loaded balls have one number, passengers included. That's proved of the draft, which is the
+  loader's list of what it has read, but only tested of the table that the loader returns.
+- A printed snapshot loads as exactly the table that was printed. It's proved that the right draft
+  builds that table, to the last byte. That the text is accepted and gives that draft is only tested.
 
 **The cue ball** (src/cue.stet, src/main.stet), for any table
 - It's placed if, and only if, its cell is on the table and empty, its number is unused and a block
@@ -166,15 +172,14 @@ Most squares take a fast path (src/glide.stet), and the rest a slow one (src/vis
   the free list.
 - Every other ball stays as it was, in its cell and its block, and the rest of the free list keeps
   its order. If no two balls had one number, no two do afterward.
-- The starting table gets one if `--cue` was given, and otherwise none. Reading the option's value,
-  and that the run then begins from that table, are only tested.
+- Setting up a table places one if `--cue` was given, and otherwise none.
 
-The proofs take the rules as they're written. They don't rule out a panic in the rack, the pictures,
-the writing of a snapshot or the trip's own code, or running out of memory.
+The proofs don't rule out running out of memory, or a panic in the rack, the pictures, the writing of
+a snapshot or the round trip's own code.
 
 ## What's also checked on each run
 These are proved to pass, and the program still checks them.
-- That the whole trip comes back to the same bytes.
+- That a round trip comes back to the same bytes. A run with `--to` has no such check.
 - That a ball's block names the cell that the ball is in, each time that it's moved or drawn on the
   table.
 
@@ -191,7 +196,7 @@ These are proved to pass, and the program still checks them.
   that's given when one is refused.
 - That the fast path takes every square that has no cushion, split or merge.
 - That each frame of `--watch` fits its window, so that nothing scrolls.
-- The rack, the pictures, the report's words and counts, and exit codes 2, 3 and 141.
+- The rack, the pictures, the report's words and counts, and exit codes 2, 3, 4 and 141.
 - That allocating and freeing take constant time. Three million calls on a heap of a million blocks
   have 5 seconds, which rules out a search, but not a slight growth.
 - The speed, by test/full_size.sh and test/snapshots.sh, with loose limits.
