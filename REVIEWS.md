@@ -29,3 +29,40 @@ Both are named in NOTES.md, and neither gives a wrong answer.
 - **A table that was saved with a cue ball can't get another.** `--cue` exits with 2 and says why, even
   on a round trip. The ticket doesn't list that refusal, and the student is back to editing the
   snapshot by hand. This is the open question in NOTES.md.
+
+## 2027-01-06, of 1c0a78f
+**No bug was found.** The code is the same as above, so this review looked where that one didn't.
+
+### What was tried
+- Racks of every size up to 1,000 balls, and five larger, with seeds at both limits. Each fits the
+  tightest table and heap, and is refused with one column, row or block fewer.
+- 500 colored pictures on terminals, shrunk and not, against the snapshot of the same step. Every
+  shade and color of the table and the heap agreed, and so did the count of blocks in use.
+- Odd values of `--delay`, terminals of 0 and 65,535 a side, `NO_COLOR`, and stopping and resuming
+  `--watch`.
+- `--load` with 30 odd file names, /dev/stdin, `<(…)`, a socket, a partly read file, text typed at a
+  terminal, and CRLF text that came a byte at a time. Pipes that were nonblocking or stalled for 70 s
+  lost nothing, in or out. UTF-16 and lines that end in a lone CR are refused at line 1.
+- A file that changes while it's loaded. Replaced by a rename, it loads as the old one, and emptied,
+  it's refused. For one that's overwritten in place, see below.
+- Hard cases for speed, on the release build: 100,000 balls all on the cushions, all merging at once,
+  all splitting at once, or on the tightest table. Each took 3 to 7 s for 1,000 steps each way. A step
+  that failed at the last of 2,000,000 splits was taken back exactly, in a run of under 2 s.
+- The usual rack, run to steps 10,000,000 and -10,000,000, came back to the same text from both.
+- The 65000 by 65000 table, with no memory limit. Balls and a cue ball in its last corner moved just
+  as on a small table, in 12 s for 6 steps. Its snapshot loaded and made a round trip.
+
+### For the owner to decide
+The two questions above still stand. These two aren't counted as bugs, since most commands that read
+a file by lines do the same.
+- **A snapshot that's overwritten in place during the load can load as a mix, with no warning.** Save
+  `--balls 1000000 --to 0` as `saved`, and make `new` from it by `sed 's/down 1$/down 2/'`. Start
+  `--load saved --to 0`, and 50 ms later run `dd if=new of=saved bs=1M conv=notrunc`. In three tries
+  of three it exited with 0, and printed the old file's first balls and the new one's last. A mix
+  has to be a valid snapshot itself, so no block is shared or lost. A plain `cp` over 100,000 balls
+  was refused in all 300 tries, though one got through on the larger file while the loader was
+  paused. Should a file that changes during the load always be refused?
+- **A wrong file with no line ends is read whole before it's refused.** NOTES.md allows a line of any
+  length that fits in memory. A file of 2 GB of zeros took 2 GB to refuse. `--load /dev/zero`, held
+  to 8 GB, stopped with 102 and a stack trace. Is that acceptable, given that no text may crash the
+  command?
