@@ -1,10 +1,7 @@
 # Notes
 
 ## Open questions
-- What should `--cue` do if a loaded table already has the number 16777215, on a ball or a passenger,
-  as one that was saved with a cue ball does? The ticket doesn't list that among its refusals. But
-  with two of that number, the table's snapshot wouldn't load (rule 9), and the two wouldn't merge
-  like other balls. So it's refused like the others, even on a round trip.
+None.
 
 ## Rules that must always hold
 1. After the return trip, every byte of the heap is as it was at the start, free list included, and

@@ -86,7 +86,8 @@ list. After that it's like any other ball. Here it ends up as a passenger:
 - A rack's default heap gets one more block, up to the limit of `--blocks`. A heap whose size comes
   from `--blocks` or a snapshot keeps that size.
 - It's refused if its cell is off the table or has a ball, if no block is free, or if a ball or a
-  passenger already has its number. So a table that was saved with a cue ball can't get a second.
+  passenger already has its number. So a table that was saved with a cue ball can't get a second,
+  even for a round trip.
 
 ## How it works
 **The heap** (src/heap.stet) has blocks of 16 bytes, and its free list is a stack that's threaded

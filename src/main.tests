@@ -501,6 +501,19 @@ test "a cue ball merges like any other, and is still there as a passenger" with 
   })
 }
 
+test "a passenger with the cue ball's number rules out a round trip with one" with scenarios {
+  with_tool(() => {
+    write_file(
+      "cued.txt",
+      "table 6 4\nstep 0\nblocks 3\nball 0 1 1 7 red 16777215 down 3\nfree 1-2\n",
+    )
+    expect run_command("--load cued.txt --cue 4,2 --steps 5") == CommandResult {
+      exit_code: 2,
+      stderr: "backspin: --cue needs the number 16777215, but a ball already has it\n",
+    }
+  })
+}
+
 test "a cue ball spoils the way back" with scenarios {
   stdout = """
     table 7 4
