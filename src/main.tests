@@ -435,6 +435,39 @@ test "a wrong snapshot is refused with no output, and every line is counted" wit
   })
 }
 
+test "a snapshot with too many cells is refused at its table line" with scenarios {
+  (text, line) = each(
+    ("table 65000 65000\nstep 0\nblocks 1\nfree 0\n", 1),
+    (
+      "# One column too many, and block 1 is missing.\n\ntable 10001 10000\nstep 0\nblocks 2\nfree 0\n",
+      3,
+    ),
+  )
+
+  scenarios.run(whole_main_in_little_memory, autostart: false, () => {
+    write_file("huge.txt", text)
+    expect run_command("--load {each("huge.txt --to 0", "-")}", input: text) == CommandResult {
+      exit_code: 2,
+      stderr: "backspin: line {line}: a table may have at most 100000000 cells\n",
+    }
+  })
+}
+
+test "a rack with too many cells is refused, even if a side is left to its default" with scenarios {
+  (arguments, width, height) = each(
+    ("--balls 4 --width 65000 --height 1539 --to 0", 65000, 1539),
+    ("--balls 1000000 --width 65000 --steps 1", 65000, 1600),
+    ("--balls 1000000 --height 15626 --watch", 6400, 15626),
+  )
+
+  scenarios.run(whole_main_in_little_memory, autostart: false, () => {
+    expect run_command(arguments) == CommandResult {
+      exit_code: 2,
+      stderr: "backspin: --width {width} times --height {height} is over the limit of 100000000 cells\n",
+    }
+  })
+}
+
 test "bytes that aren't UTF-8 are only allowed in a comment" with scenarios {
   (start, latin) = ("table 1 1\nstep 0\nblocks 1\nball 0 0 0 0 red", [u8(0xe9)])
   with_tool(() => {
