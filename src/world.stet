@@ -54,6 +54,9 @@ pub fn World.new(width: Side, height: Side, capacity: Capacity) -> World {
 }
 
 fn empty_cells(width: Side, height: Side) -> List<Address> {
+  // Every table's cells are made here, so no snapshot or option can get room for more than this.
+  proved require width * height <= 100_000_000
+
   List.filled((width + 2) * (height + 2) + strip_cells, null)
 }
 
