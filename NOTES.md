@@ -34,9 +34,10 @@ None.
   have freed one.
 - The limits on `--balls`, `--width` and `--height` come from the bits that a block has for a ball's
   number and its cell. `--blocks` stops at the most that the largest rack could use.
-- A table takes 4 bytes of memory for each cell, so the largest needs 17 GB, and a step's time goes
-  by the cells too. Huge tables are accepted, but a snapshot's is only built once all of the text has
-  been found right.
+- A table takes 4 bytes of memory for each cell, so the largest needs 400 MB, and a step's time goes
+  by the cells too. A snapshot's table is only built once all of the text has been found right.
+- A table that has too many cells, and is also too narrow or short for its rack, is refused as too
+  small.
 - A caption that's too wide for the window loses whole words from its end. In a window of under 9
   rows, `--watch` shows only the top of each frame.
 - If standard output isn't a terminal, `--watch` prints every frame as plain text, without pauses.

@@ -18,6 +18,9 @@ free block, and what's too large for the screen is shaded by how full it is. The
     Backward: 200 steps, by the inverse rules.
     OK: all 3,204 bytes match the start, free list included.
 
+A table, racked or loaded, has at most 100,000,000 cells, which is its width times its height. The
+default tables all fit.
+
 It exits with 0 if the heap matches, even if it filled up, with 1 if it doesn't match, with 2 for
 options that can't work or a snapshot that can't be loaded, with 3 if output was lost, with 4 if a
 full heap stopped `--to`, and with 102 if memory runs out.
@@ -42,7 +45,7 @@ starts from one, so another run, which can't have kept a log, takes it back to t
 
 | Lines, in this order | What they give |
 |-|-|
-| `table WIDTH HEIGHT` | Each is 1 to 65000 |
+| `table WIDTH HEIGHT` | Each is 1 to 65000, with at most 100,000,000 cells in all |
 | `step STEP` | -1000000000 to 1000000000, as for `--to` |
 | `blocks COUNT` | 1 to 16000000 |
 | `ball BLOCK COLUMN ROW NUMBER COLOR` | One line for each ball. Places count from 0 at the top left. The number is 0 to 16777215, and the color is `red`, `yellow`, `green` or `blue` |

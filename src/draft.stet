@@ -16,6 +16,7 @@ pub type Draft {
   used_cells: Set<Cell> = Set(),
   used_numbers: BitSet = BitSet(),
 }
+  claim @width * @height <= max_cells
   // No two balls have the same block, cell or number.
   claim every j in 0..@seats.size {
     every i in 0..j { @seats[i].is_apart_from(@seats[j]) }
@@ -56,6 +57,8 @@ spec fn highest_number(ball: Ball) -> Number {
 }
 
 pub fn Draft.new(width: Side, height: Side, time: Int, capacity: Capacity) -> Draft {
+  proved require width * height <= max_cells
+
   Draft { width, height, time, capacity }
 }
 

@@ -4,18 +4,19 @@ import ./cuts { Side, max_side }
 import ./heap { Address }
 import ./rack { max_blocks }
 import ./snapshot { Step, max_step }
-import ./world { Clash, Draft, Seat, World }
+import ./world { Clash, Draft, Seat, World, max_cells }
 
 pub data Mistake { reason: LogLine }
 
 // Which line comes next, and what the earlier ones said.
 pub type Loader =
   | wants_table
-  | wants_step(width: Side, height: Side)
-  | wants_blocks(width: Side, height: Side, step: Step)
+  | wants_step(TableSize)
+  | wants_blocks(TableSize, Step)
   | wants_ball_or_free(Draft)
   | wants_nothing(WholeDraft)
 
+type TableSize { width: Side, height: Side } where width * height <= max_cells
 type WholeDraft = Draft where it.unnamed_block() is none
 
 pub fn Loader.new() -> Loader { :wants_table }
@@ -30,18 +31,14 @@ pub fn Loader.read(edit self, line: [u8]) fails Mistake {
 
   keyword = words.next()
   match edit self {
-    :wants_table if keyword == "table" => {
-      width = number_in(words.next(), 1, max_side, "the width")
-      height = number_in(words.next(), 1, max_side, "the height")
-      self = :wants_step(width, height)
-    }
-    :wants_step(width, height) if keyword == "step" => {
+    :wants_table if keyword == "table" => self = :wants_step(read_table_size(edit words))
+    :wants_step(size) if keyword == "step" => {
       step = number_in(words.next(), -max_step, max_step, "the step")
-      self = :wants_blocks(width, height, step)
+      self = :wants_blocks(size, step)
     }
-    :wants_blocks(width, height, step) if keyword == "blocks" => {
+    :wants_blocks(size, step) if keyword == "blocks" => {
       capacity = number_in(words.next(), 1, max_blocks, "the number of blocks")
-      self = :wants_ball_or_free(Draft(width, height, step, capacity))
+      self = :wants_ball_or_free(Draft(size.width, size.height, step, capacity))
     }
     :wants_ball_or_free(draft) if keyword == "ball" => {
       seat = read_seat(edit words, draft)
@@ -70,11 +67,21 @@ pub fn Loader.finish(self) -> World fails Mistake {
 fn Loader.wanted(self) -> LogLine {
   match self {
     :wants_table => "a `table` line"
-    :wants_step(_, _) => "a `step` line"
-    :wants_blocks(_, _, _) => "a `blocks` line"
+    :wants_step(_) => "a `step` line"
+    :wants_blocks(_, _) => "a `blocks` line"
     :wants_ball_or_free(_) => "a `ball` or `free` line"
     :wants_nothing(_) => "nothing after `free`"
   }
+}
+
+fn read_table_size(edit words: Words) -> TableSize fails Mistake {
+  width = number_in(words.next(), 1, max_side, "the width")
+  height = number_in(words.next(), 1, max_side, "the height")
+  if width * height > max_cells {
+    fail Mistake { reason: "a table may have at most {max_cells} cells" }
+  }
+
+  TableSize { width, height }
 }
 
 fn read_seat(edit words: Words, draft: Draft) -> Seat fails Mistake {

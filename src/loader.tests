@@ -54,6 +54,8 @@ test "a wrong line is refused, with the reason" {
     (1, "table 6\r4", "the width must be 1 to 65000"),
     (1, "table 6 65001", "the height must be 1 to 65000"),
     (1, "table 6", "the height must be 1 to 65000"),
+    (1, "table 10000 10001", "a table may have at most 100000000 cells"),
+    (1, "table 1539 65000", "a table may have at most 100000000 cells"),
     (1, "table 6 4 2", "there are too many words"),
     (2, "table 6 4", "expected a `step` line"),
     (2, "step 1,000", "the step must be -1000000000 to 1000000000"),
@@ -101,11 +103,17 @@ test "a snapshot that ends early is refused" {
   expect load(sample[..each(0..6)].join("\n")) fails Refused { line: none, .. }
 }
 
-test "a wrong snapshot of a huge table is refused without making room for it" {
-  ending = each("", "free", "free 1\nfree", "ball 1 64999 64999 1 red")
-  text = "table 65000 65000\nstep 0\nblocks 2\nball 0 64999 64999 0 red\n{ending}"
+test "a wrong snapshot of the largest table is refused without making room for it" {
+  (ending, line) = each(
+    ("", none),
+    ("free", some(5)),
+    ("free 1\nfree", some(6)),
+    ("ball 1 9999 9999 1 red", some(5)),
+  )
+
+  text = "table 10000 10000\nstep 0\nblocks 2\nball 0 9999 9999 0 red\n{ending}"
   tasks.isolated(limits: tasks.Limits { memory: 16 << 10 }, () => {
-    expect refusal(text) is not none
+    expect refusal(text) is some(refused) and refused.line == line
   })
 }
 

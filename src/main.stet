@@ -13,7 +13,7 @@ type StepCount = Int where it >= 0
 
 // Runs billiard balls forward on a reversible heap, runs them backward, and checks that every byte
 // of the heap is as it began. In the pictures, o is a ball, @ is a merged pair and _ is a free
-// block.
+// block. A table, racked or loaded, has at most 100000000 cells (its width times its height).
 data Options {
   balls: BallCount?,       // how many balls to rack (100 by default)
   steps: StepCount?,       // how far to run before turning back (200 by default)

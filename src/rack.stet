@@ -2,7 +2,7 @@
 import random
 import ./ball { Axis, Ball, Cargo, Color, fuse_length }
 import ./cuts { Side }
-import ./world { World }
+import ./world { World, max_cells }
 
 // A racked ball may be a merged pair, and a block has 24 bits for a ball's number.
 const max_balls = 8_000_000
@@ -24,7 +24,10 @@ pub data Plan {
   expects_cue_ball: Bool = false,
 }
 
-pub type Misfit = heap_too_small(balls: Int) | table_too_small(width: Int, height: Int)
+pub type Misfit =
+  | heap_too_small(balls: Int)
+  | table_too_small(width: Int, height: Int)
+  | table_too_large(width: Int, height: Int)
 
 Misfit is Shown {
   fn text(self) -> LogLine {
@@ -32,6 +35,8 @@ Misfit is Shown {
       :heap_too_small(balls) => "--blocks must be at least {balls}, since each ball needs one"
       :table_too_small(width, height) =>
         "the rack needs --width {width} and --height {height}, or more"
+      :table_too_large(width, height) =>
+        "--width {width} times --height {height} is over the limit of {max_cells} cells"
     }
   }
 }
@@ -48,6 +53,7 @@ pub fn set_up(plan: Plan) -> World fails Misfit {
   blocks = plan.blocks else min(2 * plan.balls + Int(plan.expects_cue_ball), max_blocks)
   if blocks < plan.balls { fail Misfit.heap_too_small(plan.balls) }
   if width < base or height < rows { fail Misfit.table_too_small(base, rows) }
+  if width * height > max_cells { fail Misfit.table_too_large(width, height) }
 
   var world = World.new(width, height, blocks), rng = random.new(plan.seed)
   for row in 0..rows {

@@ -29,6 +29,9 @@ import ./rules {
 }
 import ./sweep { Layout, Patch, calm_patch_only_rolls, top }
 
+// A cell takes 4 bytes, so the largest table takes about 400 MB.
+pub const max_cells = 100_000_000
+
 // How often a step used the allocator.
 pub data Traffic { splits: Int = 0, merges: Int = 0 }
 
@@ -50,6 +53,8 @@ pub unique type World {
   claim is_seated(@cells, @heap, @width, @height)
 
 pub fn World.new(width: Side, height: Side, capacity: Capacity) -> World {
+  proved require width * height <= max_cells
+
   World { width, height, heap: Heap.new(capacity), time: 0, cells: empty_cells(width, height) }
 }
 

@@ -21,3 +21,8 @@ rm largest
 { printf 'table 1 1\nstep 0\nblocks 16000000\nfree '; seq -s ' ' 0 15999999; } |
   "$PROGRAM" --load - --to 0 > empty
 [ "$(tail -n 1 empty)" = "free 0-15999999" ]
+
+# A table with the most cells that there may be, and a ball in the last.
+printf 'table 10000 10000\nstep 0\nblocks 2\nball 1 9999 9999 7 red\nfree 0\n' > vast
+"$PROGRAM" --load vast --to 2 > out
+printf 'table 10000 10000\nstep 2\nblocks 2\nball 1 9998 9998 7 red\nfree 0\n' | cmp - out
