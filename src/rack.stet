@@ -42,6 +42,9 @@ Misfit is Shown {
 }
 
 pub fn set_up(plan: Plan) -> World fails Misfit {
+  // No default table has too many cells.
+  claim if plan.width is none and plan.height is none { never fails :table_too_large(_, _) }
+
   // The rows have 1, 3, 5 … balls, so n of them hold n * n.
   rows = (plan.balls - 1).isqrt() + 1
   base = 2 * rows - 1
