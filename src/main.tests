@@ -1,4 +1,5 @@
 // These tests run the real main on a simulated machine.
+import sim
 import tasks
 import server/scenarios { CommandResult, run_command, start_command, write_file }
 
@@ -483,6 +484,46 @@ test "a snapshot that can't be read isn't taken for lost output" with scenarios 
     result = run_command(each("--load missing.txt", "--load missing.txt --to 0", "--load ."))
     expect result.exit_code == 2 and result.stdout == ""
     expect result.stderr.starts_with("backspin: can't read the snapshot: ")
+  })
+}
+
+// A snapshot that takes several reads to load.
+fn row_of_pairs(fuse: Int) -> Text {
+  balls = List.filled_by(500, i => "ball {i} {i} 0 {2 * i} red {2 * i + 1} down {fuse}\n")
+  "table 500 1\nstep 0\nblocks 500\n{balls.join("")}free\n"
+}
+
+fn load_saved() -> CommandResult { run_command("--load saved --to 0") }
+
+// Loads the text again and again, with the change coming before each file operation in turn, and at
+// last too late. Returns the results in that order, without repeats.
+fn loads_during(saved: Str, change: concurrent fn()) -> List<CommandResult> {
+  var results = List<CommandResult>()
+  loop {
+    write_file("saved", saved)
+    (result, changed) = sim.pause_at_file_operation(results.size + 1, 1m, load_saved, _ => {
+      scenarios.wait(1s)
+      change()
+    })
+
+    results.push(result)
+    if changed is none { break }
+  }
+
+  results.dedup()
+  results
+}
+
+const refused_as_changed = CommandResult {
+  exit_code: 2,
+  stderr: "backspin: the snapshot changed while it was being read\n",
+}
+
+test "a snapshot that's overwritten during the load is refused" with scenarios {
+  (saved, edited) = (row_of_pairs(fuse: 1), row_of_pairs(fuse: 2))
+  with_tool(() => {
+    expect loads_during(saved, () => write_file("saved", edited))
+      == [CommandResult { stdout: edited }, refused_as_changed, CommandResult { stdout: saved }]
   })
 }
 
