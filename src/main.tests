@@ -1,4 +1,5 @@
 // These tests run the real main on a simulated machine.
+import io
 import sim
 import tasks
 import server/scenarios { CommandResult, run_command, start_command, write_file }
@@ -524,6 +525,52 @@ test "a snapshot that's overwritten during the load is refused" with scenarios {
   with_tool(() => {
     expect loads_during(saved, () => write_file("saved", edited))
       == [CommandResult { stdout: edited }, refused_as_changed, CommandResult { stdout: saved }]
+  })
+}
+
+type Fuse = Int where 0 <= it <= 14
+type Percent = Int where 0 <= it <= 99
+type Edit = set_fuses(Fuse) | cut_to(Percent) | append(Text)
+
+test "however a file changes, it loads as one of its versions or is refused" (
+  fuse: Fuse,
+  change: Edit,
+) with scenarios {
+  saved = row_of_pairs(fuse)
+  edited: Text = match change {
+    :set_fuses(other) => row_of_pairs(other)
+    :cut_to(percent) => saved.first_bytes(saved.size * percent / 100)
+    :append(more) => saved + more
+  }
+
+  with_tool(() => {
+    write_file("saved", edited)
+    as_edited = load_saved()
+    results = loads_during(saved, () => write_file("saved", edited))
+    expect results.first() == as_edited and results.last() == CommandResult { stdout: saved }
+    expect results.has(refused_as_changed)
+    for result in results[1..results.size - 1] {
+      expect result.exit_code == 2 and result.stdout == ""
+
+      // Only lines that have moved can be torn.
+      is_torn = change is :set_fuses(_) and edited.size != saved.size
+      expect result == refused_as_changed
+        or (is_torn and result.stderr.starts_with("backspin: line "))
+    }
+  })
+}
+
+test "a snapshot that's replaced by a rename still loads as the old one" with scenarios {
+  (saved, edited) = (row_of_pairs(fuse: 1), row_of_pairs(fuse: 12))
+  with_tool(() => {
+    results = loads_during(saved, () => {
+      write_file("new", edited)
+      scenarios.main_host().run_function(() => {
+        io.rename("new", "saved") catch e { panic("can't rename: {e}") }
+      })
+    })
+
+    expect results == [CommandResult { stdout: edited }, CommandResult { stdout: saved }]
   })
 }
 
