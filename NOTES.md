@@ -21,6 +21,8 @@ None.
 12. Placing the cue ball leaves every other ball as it was, in its cell and its block, and the rest of
     the free list in its order.
 13. Runs without `--cue` pay nothing for it, in output or in speed.
+14. A regular file that's named by `--load` is refused if its size or modification time changes while
+    it's being read.
 
 ## Other rules
 - The "spawn" of SPEC.md is a split: a new ball only ever comes out of a merged one.
@@ -50,6 +52,9 @@ None.
 - Only spaces and tabs part a snapshot's words. A CR at the end of a line is ignored, even with no LF
   after it, and so is a byte-order mark at the start of the text. A comment may hold any bytes.
 - A snapshot's line may be of any length that fits in memory.
+- A file whose time changes during the load is refused even if its bytes stay the same, as after
+  `touch`. Once its last line has been read and checked, it may change freely.
+- `--load /dev/stdin` names a file, so it's checked for changes if that's a regular one.
 - A round trip from a snapshot may pass step 1,000,000,000, since it prints no snapshot.
 - The numbers in `--cue` may have leading zeros, but no sign. A rack or a snapshot that's wrong in
   itself is refused for that, before the cue ball is tried on it.

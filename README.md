@@ -62,6 +62,15 @@ and no cell or number twice. A wrong snapshot is refused, with the first line th
   standard error.
 - `--load` can't be used with the rack's options, or `--to` with `--steps`.
 
+A file is refused if its size or modification time changes while it's being read. One that's replaced
+by a rename loads as the old one, so that's the safe way to update it. These changes can go unnoticed:
+
+- One that keeps the size and the time. The writer may put the old time back, or write through a
+  memory mapping, or write within one tick of the disk's clock after the last change (a few
+  milliseconds, or 2 seconds on FAT). A network disk may also report a change late.
+- One that was under way before the load began, and stalls or stays in one write until it's over.
+- Any change to standard input, even with `--load - < FILE`, or to a pipe or a device.
+
 ## Spoiling the way back with a cue ball
 `--cue COLUMN,ROW` puts one more ball on the table, racked or loaded, before the run begins. Add one
 to the table that was saved above, and the rack no longer forms. These are the last frames of two
@@ -196,6 +205,8 @@ These are proved to pass, and the program still checks them.
 - That a printed snapshot loads as the same table and runs back to its start, on generated racks and
   with 100,000 balls. The largest rack's is loaded and printed again (test/snapshots.sh).
 - Which texts are accepted or refused, and the line and the reason that are given.
+- That a file that changes during the load is refused, and one that's replaced by a rename isn't. The
+  change is tried before each of the load's file operations in turn.
 - The default heap's extra block for a cue ball (test/cue.sh has the largest racks), and the reason
   that's given when one is refused.
 - That the fast path takes every square that has no cushion, split or merge.

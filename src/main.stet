@@ -131,18 +131,36 @@ fn load_or_rack(options: Options) -> World {
 
 // Reads standard input if there's no path. It lets no io.Error out, since that means lost output.
 fn load_snapshot(path: Path?) -> World fails Mistake {
+  {
+    loading = if path is some(named) { read_file(named) } else { read_lines(io.stdin()) }
+    loading.finish()
+  } catch io.Error(error) {
+    fail Mistake { reason: "can't read the snapshot: {error}" }
+  }
+}
+
+// Refuses a regular file that changes meanwhile. A pipe or a device can't be checked.
+fn read_file(path: Path) -> Loader {
+  file = io.open(path)
+  if file.stat().kind is not :file { return read_lines(file.reader()) }
+
+  file.fail_if_changed(() => read_lines(file.reader())) catch io.Error(error) {
+    // A read fails with :busy if it finds that the file has become shorter.
+    if error.reason is not (:changed | :busy) { fail error }
+    fail Mistake { reason: "the snapshot changed while it was being read" }
+  }
+}
+
+fn read_lines(take input: io.Reader) -> Loader {
   var loading = Loader(), line_number = 0
-  io.reader_or_stdin(path).each_line(line => {
+  input.each_line(line => {
     line_number += 1
     loading.read(line)
-  }) catch e {
-    match e {
-      Mistake(mistake) => fail Mistake { reason: "line {line_number}: {mistake.reason}" }
-      io.Error(error) => fail Mistake { reason: "can't read the snapshot: {error}" }
-    }
+  }) catch Mistake(mistake) {
+    fail Mistake { reason: "line {line_number}: {mistake.reason}" }
   }
 
-  loading.finish()
+  loading
 }
 
 fn make_trip(options: Options) -> Report {

@@ -11,6 +11,12 @@ cmp start loaded
 "$PROGRAM" --balls 100000 --to 100 | "$PROGRAM" --load - --to 0 > back
 cmp start back
 
+# Writing to a named pipe changes its time, which is no reason to refuse it.
+mkfifo pipe
+timeout 60 sh -c '{ head -n 3 start; sleep 0.1; tail -n +4 start; } > pipe' &
+"$PROGRAM" --load pipe --to 0 | cmp start -
+wait $!
+
 # The largest rack, on the largest heap.
 "$PROGRAM" --balls 8000000 --to 0 > largest
 [ "$(tail -n 1 largest)" = "free 8000000-15999999" ]
