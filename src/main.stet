@@ -46,6 +46,18 @@ Options is cli.Cli {
 
 fn Options.steps_wanted(self) -> Int { @steps else 200 }
 
+// Input is only ever read by lines, and never with room for a longer one than this.
+claim before io.Reader.each_line(_, limit) { limit <= 200_000_000 }
+claim never uses Stdin except [io.stdin, io.Reader.each_line]
+
+claim never uses files except [
+  io.open,
+  io.File.stat,
+  io.File.fail_if_changed,
+  io.File.reader,
+  io.Reader.each_line,
+]
+
 fn main() -> u8 {
   claim last command returned code and result == code
 
