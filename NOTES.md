@@ -51,7 +51,8 @@ None.
   sign, and nothing may have a plus sign. Its words are in lower case.
 - Only spaces and tabs part a snapshot's words. A CR at the end of a line is ignored, even with no LF
   after it, and so is a byte-order mark at the start of the text. A comment may hold any bytes.
-- A snapshot's line may be of any length that fits in memory.
+- A line that's too long is refused for its length, whatever else is wrong with it. A byte-order mark
+  counts toward the first line's.
 - A file whose time changes during the load is refused even if its bytes stay the same, as after
   `touch`. Once its last line has been read and checked, it may change freely.
 - `--load /dev/stdin` names a file, so it's checked for changes if that's a regular one.

@@ -54,7 +54,8 @@ starts from one, so another run, which can't have kept a log, takes it back to t
 
 You can edit a snapshot to set up a collision. The balls may be in any order, and blank lines, extra
 spaces or tabs, CRLF and comments from `#` on are ignored. Each block has to be named exactly once,
-and no cell or number twice. A wrong snapshot is refused, with the first line that makes it wrong.
+and no cell or number twice. A line has at most 200,000,000 bytes, counting any comment and its line
+ending. A wrong snapshot is refused, with the first line that makes it wrong.
 
 - `--load -` reads standard input. Without `--to`, it makes the usual round trip from the snapshot.
 - `--to` with `--watch` shows frames instead of the snapshot.

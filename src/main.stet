@@ -5,7 +5,7 @@ import ./cuts { Side }
 import ./display { Display }
 import ./loader { Loader, Mistake }
 import ./rack { BallCount, BlockCount, Plan }
-import ./snapshot { Step }
+import ./snapshot { Step, max_line_bytes }
 import ./trip { Report }
 import ./world { World }
 
@@ -165,11 +165,17 @@ fn read_file(path: Path) -> Loader {
 
 fn read_lines(take input: io.Reader) -> Loader {
   var loading = Loader(), line_number = 0
-  input.each_line(line => {
+  input.each_line(max_line_bytes, line => {
     line_number += 1
     loading.read(line)
-  }) catch Mistake(mistake) {
-    fail Mistake { reason: "line {line_number}: {mistake.reason}" }
+  }) catch e {
+    match e {
+      Mistake(mistake) => fail Mistake { reason: "line {line_number}: {mistake.reason}" }
+      io.Error { reason: :too_large, .. } => fail Mistake {
+        reason: "line {line_number + 1}: a line may have at most {max_line_bytes} bytes",
+      }
+      io.Error(error) => fail error
+    }
   }
 
   loading

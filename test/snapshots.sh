@@ -28,6 +28,11 @@ rm largest
   "$PROGRAM" --load - --to 0 > empty
 [ "$(tail -n 1 empty)" = "free 0-15999999" ]
 
+# The longest line that the command can print is that list with no runs in it.
+{ printf 'table 1 1\nstep 0\nblocks 16000000\nfree '; seq -s ' ' 15999999 -1 0; } > falling
+"$PROGRAM" --load falling --to 0 | cmp falling -
+rm falling
+
 # A table with the most cells that there may be, and a ball in the last.
 printf 'table 10000 10000\nstep 0\nblocks 2\nball 1 9999 9999 7 red\nfree 0\n' > vast
 "$PROGRAM" --load vast --to 2 > out
