@@ -126,6 +126,13 @@ test "help is printed, and nothing is run" with scenarios {
   })
 }
 
+test "the help says that --load only reads" with scenarios {
+  with_tool(() => {
+    expect run_command("--help").stdout.lines().first_where(line => line.starts_with("  --load "))
+      == "  --load FILE       start from a snapshot instead of the rack (- for standard input)"
+  })
+}
+
 fn titles(output: Str) -> List<Str> { output.lines().filter(line => line.contains(", at step ")) }
 
 test "a plain run draws three pictures, and the last matches the first" with scenarios {
