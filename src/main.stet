@@ -110,7 +110,10 @@ fn command(make: fn(Options) -> Report fails rack.Misfit | Mistake | Foul | io.E
 fn read_options() -> Options? {
   cli.read<Options>("backspin", prints_help: false) catch e {
     if e.reason is not :help { fail e }
-    io.write_stdout(e.help.map(line => "{line}\n").join(""))
+    help = e.help.map(line => "{line}\n").join("")
+
+    // cli says this of any FileOrDash, but --load only reads.
+    io.write_stdout(help.replace("standard input or output", "standard input"))
     return none
   }
 }
