@@ -23,6 +23,7 @@ None.
 13. Runs without `--cue` pay nothing for it, in output or in speed.
 14. A regular file that's named by `--load` is refused if its size or modification time changes while
     it's being read.
+15. Whatever `--load` is given, the memory that it takes has a bound, which README.md gives.
 
 ## Other rules
 - The "spawn" of SPEC.md is a split: a new ball only ever comes out of a merged one.

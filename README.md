@@ -63,6 +63,9 @@ ending. A wrong snapshot is refused, with the first line that makes it wrong.
   standard error.
 - `--load` can't be used with the rack's options, or `--to` with `--steps`.
 
+Whatever `--load` is given, the command takes at most about 2 GB of memory. It takes 16,000,000 balls
+on the largest table to come near that. A file with no line ends is refused after 200 MB.
+
 A file is refused if its size or modification time changes while it's being read. One that's replaced
 by a rename loads as the old one, so that's the safe way to update it. These changes can go unnoticed:
 
@@ -152,6 +155,8 @@ tested too.
 - After a step, the opposite step never finds the heap full, and restores every cell, every block
   and the free list.
 - A step never loses a ball, makes one up or changes its color.
+- No table of more than 100,000,000 cells is ever made, and a rack with the default width and height
+  is never refused as too large.
 - The table keeps no history: its size, the number of the step and the heap's bytes decide all of
   it. That no other code keeps a log is only tested.
 
@@ -170,7 +175,9 @@ tested too.
 - Running a table back to the step where its run began gives exactly that start, even if the heap
   filled. Saving and loading it on the way is only tested.
 
-**Loading** (src/loader.stet, src/draft.stet)
+**Loading** (src/loader.stet, src/draft.stet, src/main.stet)
+- The command only reads input through the library's reader of lines, and always gives it a limit of
+  at most 200,000,000 bytes. That the reader keeps to it is only tested (test/long_lines.sh).
 - No lines, whatever their bytes, make the loader panic or loop forever. Reading the file and cutting
   it into lines is only tested.
 - All that's proved of the whole table holds for a loaded one, so no block is shared or lost.
@@ -204,7 +211,8 @@ These are proved to pass, and the program still checks them.
   each way under a limit that's too small for a log of one byte a step. With `--watch` the command
   runs 2,000, which shows that no frames are kept. That's all on a table of 9 balls.
 - That a printed snapshot loads as the same table and runs back to its start, on generated racks and
-  with 100,000 balls. The largest rack's is loaded and printed again (test/snapshots.sh).
+  with 100,000 balls. The largest rack's is loaded and printed again, and so are the longest free
+  list (test/snapshots.sh) and a full heap on the largest table (test/largest_snapshot.sh).
 - Which texts are accepted or refused, and the line and the reason that are given.
 - That a file that changes during the load is refused, and one that's replaced by a rename isn't. The
   change is tried before each of the load's file operations in turn.
@@ -216,3 +224,6 @@ These are proved to pass, and the program still checks them.
 - That allocating and freeing take constant time. Three million calls on a heap of a million blocks
   have 5 seconds, which rules out a search, but not a slight growth.
 - The speed, by test/full_size.sh and test/snapshots.sh, with loose limits.
+
+The bound of 2 GB on `--load` is neither proved nor tested. It was measured by hand, on the largest
+snapshots and the longest lines.
