@@ -4,26 +4,25 @@
 None.
 
 ## Rules that must always hold
-1. After the return trip, every byte of the heap is as it was at the start, free list included, and
-   the command never says so unless it is.
-2. Allocating and freeing undo each other exactly, and each takes constant time.
-3. A block is taken back only once its contents are cleared.
-4. No two living balls ever share a block, and every block in use belongs to a ball on the table.
-5. Every bounce, split and merge is one-to-one, and loses no ball: going backwards needs no history.
-6. A full heap stops the run at a whole step, from which it can still be reversed.
-7. A hundred thousand balls run a thousand steps each way in seconds.
-8. No history is stored: the way back is worked out step by step, and memory doesn't grow with the
-   number of steps. The one copy of the starting heap, which is only compared with, isn't history.
-9. Every printed snapshot loads as exactly the table that was printed, with every byte of the heap,
+1. A run that's taken back to the step where it began gives exactly that start, with every byte of
+   the heap, free list included. That holds for a round trip and for a saved snapshot, and the
+   command never says that the bytes match unless they do.
+2. Allocating and freeing undo each other exactly, and each takes constant time. A block is taken
+   back only once its contents are cleared.
+3. No two living balls ever share a block, and every block in use belongs to a ball on the table.
+   No snapshot, however wrong, breaks that or crashes the command.
+4. Every bounce, split and merge is one-to-one and loses no ball, so no history is stored: the way
+   back is worked out step by step, and memory doesn't grow with the number of steps. The one copy
+   of the starting heap, which is only compared with, isn't history.
+5. A full heap stops the run at a whole step, from which it can still be reversed.
+6. A hundred thousand balls run a thousand steps each way in seconds.
+7. Every printed snapshot loads as exactly the table that was printed, with every byte of the heap,
    free list included.
-10. A snapshot, taken back to the step where its run began, gives exactly that start.
-11. No text, however wrong, crashes the command, puts two balls in one block or loses a block.
-12. Placing the cue ball leaves every other ball as it was, in its cell and its block, and the rest of
-    the free list in its order.
-13. Runs without `--cue` pay nothing for it, in output or in speed.
-14. A regular file that's named by `--load` is refused if its size or modification time changes while
-    it's being read.
-15. Whatever `--load` is given, the memory that it takes has a bound, which README.md gives.
+8. Placing the cue ball leaves every other ball as it was, in its cell and its block, and the rest of
+   the free list in its order.
+9. A regular file that's named by `--load` is refused if its size or modification time changes while
+   it's being read.
+10. Whatever `--load` is given, the memory that it takes has a bound, which README.md gives.
 
 ## Other rules
 - The "spawn" of SPEC.md is a split: a new ball only ever comes out of a merged one.
@@ -35,8 +34,6 @@ None.
   That would only matter if all 8,000,000 started out merged.
 - A step stops at the first split that finds no free block, even if a merge later in that step would
   have freed one.
-- The limits on `--balls`, `--width` and `--height` come from the bits that a block has for a ball's
-  number and its cell. `--blocks` stops at the most that the largest rack could use.
 - A table takes 4 bytes of memory for each cell, so the largest needs 400 MB, and a step's time goes
   by the cells too. A snapshot's table is only built once all of the text has been found right.
 - A table that has too many cells, and is also too narrow or short for its rack, is refused as too
