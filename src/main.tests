@@ -77,6 +77,15 @@ test "a rack with too many cells is refused, even if a side is left to its defau
   })
 }
 
+test "a table that's too narrow and has too many cells is refused as too small" with scenarios {
+  with_tool(() => {
+    expect run_command("--balls 1000000 --width 1998 --height 65000") == CommandResult {
+      exit_code: 2,
+      stderr: "backspin: the rack needs --width 1999 and --height 1000, or more\n",
+    }
+  })
+}
+
 fn main_with_a_bad_trip() -> u8 {
   command(options => Report { ..make_trip(options), wrong_bytes: 1 })
 }

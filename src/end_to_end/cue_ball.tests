@@ -39,6 +39,23 @@ test "a cue ball joins a snapshot, whose heap keeps its size" with scenarios {
   })
 }
 
+test "only the last --cue counts" with scenarios {
+  stdout = """
+    table 3 3
+    step 0
+    blocks 3
+    ball 0 1 1 0 red 1 down 8
+    ball 1 2 0 16777215 red
+    free 2
+
+    """
+
+  with_tool(() => {
+    expect run_command("--balls 1 --width 3 --height 3 --cue 1,1 --cue 2,0 --to 0")
+      == CommandResult { stdout }
+  })
+}
+
 test "a cue ball merges like any other, and is still there as a passenger" with scenarios {
   merged = "table 6 4\nstep 1\nblocks 5\nball 3 1 2 7 red 16777215 down 0\nfree 4 0-2\n"
   with_tool(() => {

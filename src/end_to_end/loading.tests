@@ -13,6 +13,44 @@ test "a collision can be set up by hand" with scenarios {
   })
 }
 
+test "balls meet head on, side by side and in a crowd, in a loosely written snapshot"
+    with scenarios {
+  text = """
+    table 08 4
+    step 00
+    blocks 8
+    # Head on.
+    ball 0 1 1 1 red
+    ball 1 2 2 2 red
+    # Side by side, in two colors.
+    ball 2 3 1 3 red
+    ball 3 4 1 004 blue
+    # A crowd, which leaves no room to split.
+    ball 4 5 1 5 green 9 across 14
+    ball 5 6 1 6 green
+    free 7 6
+    """
+
+  stdout = """
+    table 8 4
+    step 1
+    blocks 8
+    ball 0 2 1 1 red
+    ball 1 1 2 2 red
+    ball 2 3 2 3 red
+    ball 3 4 2 4 blue
+    ball 4 6 2 5 green 9 across 0
+    ball 5 5 2 6 green
+    free 7 6
+
+    """
+
+  with_tool(() => {
+    write_file("meetings.txt", "\u{feff}{text}\r")
+    expect run_command("--load meetings.txt --to 1") == CommandResult { stdout }
+  })
+}
+
 test "a snapshot with CRLF may end anywhere in its last line's ending" with scenarios {
   input = six_at_150.trim_end().replace("\n", "\r\n") + each("", "\r", "\r\n")
   with_tool(() => {
@@ -35,6 +73,10 @@ test "a wrong snapshot is refused with no output, and every line is counted" wit
       "# Block 1 is both in use and free.\ntable 6 4\nstep 0\nblocks 4\n\nball 1 1 1 7 red\nfree 0-3\n",
       "line 7: block 1 is named twice",
     ),
+    (
+      "table 6 4\r\n\r\nstep 0\r\nblocks 3\r\nball 0 1 1 7 red 9 down 3\r\n# The next ball has the passenger's number.\r\nball 1 4 2 9 blue\r\nfree 5\r\n",
+      "line 7: the number 9 is used twice",
+    ),
     ("\r\n\r\nstep 0", "line 3: expected a `table` line"),
     ("table 6 4\nstep 0\n", "the snapshot ends early: expected a `blocks` line"),
     ("", "the snapshot ends early: expected a `table` line"),
@@ -44,6 +86,16 @@ test "a wrong snapshot is refused with no output, and every line is counted" wit
     write_file("wrong.txt", text)
     expect run_command("--load wrong.txt {each("", "--to 0", "--watch")}")
       == CommandResult { exit_code: 2, stderr: "backspin: {message}\n" }
+  })
+}
+
+test "a snapshot whose free list is only in a comment ends early" with scenarios {
+  input = "table 6 4\nstep 0\nblocks 2\nball 0 1 1 7 red\n# free 1\n"
+  with_tool(() => {
+    expect run_command("--load - --to 0", input) == CommandResult {
+      exit_code: 2,
+      stderr: "backspin: the snapshot ends early: expected a `ball` or `free` line\n",
+    }
   })
 }
 

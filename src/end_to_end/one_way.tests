@@ -10,6 +10,25 @@ test "a one-way run prints only the snapshot" with scenarios {
   })
 }
 
+test "a rack can be run backward, and its seed may be negative" with scenarios {
+  stdout = """
+    table 6 4
+    step -20
+    blocks 10
+    ball 0 2 3 0 red 1 down 13
+    ball 1 0 2 2 yellow 6 down 12
+    ball 2 1 0 4 yellow 5 across 6
+    ball 4 1 1 8 green
+    free 3 5-9
+
+    """
+
+  with_tool(() => {
+    expect run_command("--balls 5 --width 6 --height 4 --seed -3 --to -20")
+      == CommandResult { stdout }
+  })
+}
+
 test "another run takes a snapshot back to the rack" with scenarios {
   racked = """
     table 7 4

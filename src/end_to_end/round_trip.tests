@@ -41,6 +41,69 @@ test "a plain run draws three pictures, and the last matches the first" with sce
   })
 }
 
+test "a table and a heap that are too large for the screen are shaded" with scenarios {
+  stdout = """
+    The start, at step 0
+    ┌────────────────────────────────────────┐
+    │                   ▒                    │
+    │                  ▒█▓                   │
+    │                 ▒███▓                  │
+    │                ▒█████▓                 │
+    │               ▒███████▓                │
+    │              ▒█████████▓               │
+    │             ▒███████████▓              │
+    │             ▓▓▓▓▓▓██▓▓▓▓▓▒             │
+    │                                        │
+    └────────────────────────────────────────┘
+    Heap: 200 of 241 in use. Free list: 200 → 201 → 202 …
+    █████████████████████████████████████████████████████████████
+    ███████████████████████████████████████_____________________
+
+    The turning point, at step 300
+    ┌────────────────────────────────────────┐
+    │ ▒▓▒▒           ▓▒▒▒▒    ▒▒  ▒▒ ▒▒▒ ▓▒ ▒│
+    │ ▒   ▒▒  ▓ ▒▒▓ ▒ ▒ ▒ ▒    ▒ ▒▒▓  ▒▓▒ ▒ ▒│
+    │▒   ▒  ▒  ▒▒ ▒▓    ▒▒▒▓▓ ▒▒ ▒  ▒▒ ▒▒▒▒  │
+    │▒▒▓▒      ▒ ▒  ▒     ▒    ▒▒ ▒▒▒▓ ▒▓▓ ▒ │
+    │   ▒ ▓ ▓▒▒   ▒▒   ▒▒      ▒    ▒ ▒▒▒   ▒│
+    │▓   ▒  ▒▒▒ ▒  ▒  ▒  ▒▓   ▒   ▓▓    ▒  ▒▒│
+    │ ▓  ▓   ▒▓▒  ▒▒▒ ▒ ▒ ▒    ▒ ▒▒▒ ▓ ▓▒ ▓▓ │
+    │   ▒▒▓ ▒▓ ▒▒▒▒ ▒▒ ▒  ▓▓ ▒▒ ▓     ▓ ▒ ▒ ▒│
+    │▒  ▒  ▒▒▒▒   ▒▒         ▓▓ ▒ ▓ ▓ ▒▓▒▒▓▒▒│
+    └────────────────────────────────────────┘
+    Heap: 214 of 241 in use. Free list: 41 → 191 → 125 …
+    ██▓███████▓████▓██▓█▓███▓▓▓███████▓█████████████▓███████▓▓█▓█
+    █▓█▓▓██▓█████████_██████████████▓█▓████████▓█████████████___
+
+    Back again, at step 0
+    ┌────────────────────────────────────────┐
+    │                   ▒                    │
+    │                  ▒█▓                   │
+    │                 ▒███▓                  │
+    │                ▒█████▓                 │
+    │               ▒███████▓                │
+    │              ▒█████████▓               │
+    │             ▒███████████▓              │
+    │             ▓▓▓▓▓▓██▓▓▓▓▓▒             │
+    │                                        │
+    └────────────────────────────────────────┘
+    Heap: 200 of 241 in use. Free list: 200 → 201 → 202 …
+    █████████████████████████████████████████████████████████████
+    ███████████████████████████████████████_____________________
+
+    Forward:  300 steps, with 836 splits and 822 merges.
+              1,446 of the heap's 3,860 bytes had changed.
+    Backward: 300 steps, by the inverse rules.
+    OK: all 3,860 bytes match the start, free list included.
+
+    """
+
+  with_tool(() => {
+    expect run_command("--balls 200 --width 80 --height 18 --blocks 241 --steps 300")
+      == CommandResult { stdout }
+  })
+}
+
 test "a round trip from a snapshot names the table's steps, and counts its own" with scenarios {
   stdout = """
     The start, at step 1,000

@@ -44,6 +44,84 @@ test "watching through a pipe prints every step as plain text" with scenarios {
   })
 }
 
+test "a watched round trip shows each step, both ways, and then the report" with scenarios {
+  stdout = """
+    The start, at step 0
+    ┌────┐
+    │ o  │
+    │ @@ │
+    │    │
+    └────┘
+    Heap: 3 of 6 in use. Free list: 3 → 4 → 5
+    o@@___
+
+    Running forward, at step 1
+    ┌────┐
+    │  o │
+    │    │
+    │ @@ │
+    └────┘
+    Heap: 3 of 6 in use. Free list: 3 → 4 → 5
+    o@@___
+
+    Running forward, at step 2
+    ┌────┐
+    │    │
+    │   o│
+    │ @@ │
+    └────┘
+    Heap: 3 of 6 in use. Free list: 3 → 4 → 5
+    o@@___
+
+    The turning point, at step 2
+    ┌────┐
+    │    │
+    │   o│
+    │ @@ │
+    └────┘
+    Heap: 3 of 6 in use. Free list: 3 → 4 → 5
+    o@@___
+
+    Running backward, at step 1
+    ┌────┐
+    │  o │
+    │    │
+    │ @@ │
+    └────┘
+    Heap: 3 of 6 in use. Free list: 3 → 4 → 5
+    o@@___
+
+    Running backward, at step 0
+    ┌────┐
+    │ o  │
+    │ @@ │
+    │    │
+    └────┘
+    Heap: 3 of 6 in use. Free list: 3 → 4 → 5
+    o@@___
+
+    Back again, at step 0
+    ┌────┐
+    │ o  │
+    │ @@ │
+    │    │
+    └────┘
+    Heap: 3 of 6 in use. Free list: 3 → 4 → 5
+    o@@___
+
+    Forward:  2 steps, with 0 splits and 0 merges.
+              5 of the heap's 100 bytes had changed.
+    Backward: 2 steps, by the inverse rules.
+    OK: all 100 bytes match the start, free list included.
+
+    """
+
+  with_tool(() => {
+    expect run_command("--balls 3 --width 4 --height 3 --seed 5 --steps 2 --watch")
+      == CommandResult { stdout }
+  })
+}
+
 test "watching a one-way run shows frames, and no snapshot" with scenarios {
   with_tool(() => {
     result = run_command("--watch --to 2")
