@@ -1,12 +1,54 @@
 // Reads a snapshot a line at a time, and refuses the first line that makes it wrong.
+import io
 import ./ball { Axis, Ball, Cargo, Color, Number, fuse_length, max_number }
 import ./cuts { Side, max_side }
 import ./heap { Address }
 import ./rack { max_blocks }
-import ./snapshot { Step, max_step }
+import ./snapshot { Step, max_line_bytes, max_step }
 import ./world { Clash, Draft, Seat, World, max_cells }
 
 pub data Mistake { reason: LogLine }
+
+// Reads standard input if there's no path. It lets no io.Error out, since main takes that to mean
+// lost output.
+pub fn load(path: Path?) -> World fails Mistake {
+  {
+    loading = if path is some(named) { read_file(named) } else { read_lines(io.stdin()) }
+    loading.finish()
+  } catch io.Error(error) {
+    fail Mistake { reason: "can't read the snapshot: {error}" }
+  }
+}
+
+// Refuses a regular file that changes meanwhile. A pipe or a device can't be checked.
+fn read_file(path: Path) -> Loader {
+  file = io.open(path)
+  if file.stat().kind is not :file { return read_lines(file.reader()) }
+
+  file.fail_if_changed(() => read_lines(file.reader())) catch io.Error(error) {
+    // A read fails with :busy if it finds that the file has become shorter.
+    if error.reason is not (:changed | :busy) { fail error }
+    fail Mistake { reason: "the snapshot changed while it was being read" }
+  }
+}
+
+fn read_lines(take input: io.Reader) -> Loader {
+  var loading = Loader(), line_number = 0
+  input.each_line(max_line_bytes, line => {
+    line_number += 1
+    loading.read(line)
+  }) catch e {
+    match e {
+      Mistake(mistake) => fail Mistake { reason: "line {line_number}: {mistake.reason}" }
+      io.Error { reason: :too_large, .. } => fail Mistake {
+        reason: "line {line_number + 1}: a line may have at most {max_line_bytes} bytes",
+      }
+      io.Error(error) => fail error
+    }
+  }
+
+  loading
+}
 
 // Which line comes next, and what the earlier ones said.
 pub type Loader =

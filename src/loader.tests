@@ -5,7 +5,7 @@ import ./trip
 // The line is none if the text ended early.
 data Refused { line: Int?, reason: Text }
 
-fn load(text: Str) -> World fails Refused {
+fn load_text(text: Str) -> World fails Refused {
   var loader = Loader()
   for index, line in text.lines() {
     loader.read(line) catch e {
@@ -17,7 +17,7 @@ fn load(text: Str) -> World fails Refused {
 }
 
 fn refusal(text: Str) -> Refused? {
-  _ = load(text) catch e { return e }
+  _ = load_text(text) catch e { return e }
   none
 }
 
@@ -32,7 +32,7 @@ const sample: List<Text> = [
 
 test "an edited snapshot loads as the tidy one" {
   edited = "# é\n\n \ttable  6\t4 \nstep 01#\nblocks 6\nball 5 0 0 1 blue # 2 down 0\nball 3 1 2 7 red 9 down 0\nfree 0 4 1 2\n\n# the end"
-  expect snapshot.text_of(load(edited)) == sample.join("\n") + "\n"
+  expect snapshot.text_of(load_text(edited)) == sample.join("\n") + "\n"
 }
 
 test "every value may be at its limit" {
@@ -42,7 +42,7 @@ test "every value may be at its limit" {
     "table 1 1\nstep 0\nblocks 1\nfree 0\n",
   )
 
-  expect snapshot.text_of(load(text)) == text
+  expect snapshot.text_of(load_text(text)) == text
 }
 
 test "a wrong line is refused, with the reason" {
@@ -100,7 +100,7 @@ test "a wrong line is refused, with the reason" {
 }
 
 test "a snapshot that ends early is refused" {
-  expect load(sample[..each(0..6)].join("\n")) fails Refused { line: none, .. }
+  expect load_text(sample[..each(0..6)].join("\n")) fails Refused { line: none, .. }
 }
 
 test "a wrong snapshot of the largest table is refused without making room for it" {
@@ -134,7 +134,7 @@ test "a printed snapshot loads as the same table, and runs back to the start" (
   var world = rack.set_up(plan)
   _ = trip.run_to(edit world, target, (_, _) => {})
 
-  var loaded = load(snapshot.text_of(world))
+  var loaded = load_text(snapshot.text_of(world))
   expect state(loaded) == state(world)
   expect trip.run_to(edit loaded, 0, (_, _) => {}) is none
   expect state(loaded) == state(rack.set_up(plan))

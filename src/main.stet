@@ -3,9 +3,9 @@ import io
 import ./cue { Foul, Spot }
 import ./cuts { Side }
 import ./display { Display }
-import ./loader { Loader, Mistake }
+import ./loader { Mistake }
 import ./rack { BallCount, BlockCount, Plan }
-import ./snapshot { Step, max_line_bytes }
+import ./snapshot { Step }
 import ./trip { Report }
 import ./world { World }
 
@@ -46,7 +46,8 @@ Options is cli.Cli {
 
 fn Options.steps_wanted(self) -> Int { @steps else 200 }
 
-// Input is only ever read by lines, and never with room for a longer one than this.
+// Input is only ever read by lines, and never with room for a longer one than this. The loader does
+// the reading, but these claims are in main's file so that they cover the whole program.
 claim before io.Reader.each_line(_, limit) { limit <= 200_000_000 }
 claim never uses Stdin except [io.stdin, io.Reader.each_line]
 
@@ -131,7 +132,7 @@ fn starting_world(options: Options) -> World {
 }
 
 fn load_or_rack(options: Options) -> World {
-  if options.load is some(file) { return load_snapshot(file.path()) }
+  if options.load is some(file) { return loader.load(file.path()) }
 
   Options { balls, blocks, width, height, seed, .. } = options
   rack.set_up(Plan {
@@ -142,46 +143,6 @@ fn load_or_rack(options: Options) -> World {
     seed: seed else rack.default_seed,
     expects_cue_ball: options.cue is not none,
   })
-}
-
-// Reads standard input if there's no path. It lets no io.Error out, since that means lost output.
-fn load_snapshot(path: Path?) -> World fails Mistake {
-  {
-    loading = if path is some(named) { read_file(named) } else { read_lines(io.stdin()) }
-    loading.finish()
-  } catch io.Error(error) {
-    fail Mistake { reason: "can't read the snapshot: {error}" }
-  }
-}
-
-// Refuses a regular file that changes meanwhile. A pipe or a device can't be checked.
-fn read_file(path: Path) -> Loader {
-  file = io.open(path)
-  if file.stat().kind is not :file { return read_lines(file.reader()) }
-
-  file.fail_if_changed(() => read_lines(file.reader())) catch io.Error(error) {
-    // A read fails with :busy if it finds that the file has become shorter.
-    if error.reason is not (:changed | :busy) { fail error }
-    fail Mistake { reason: "the snapshot changed while it was being read" }
-  }
-}
-
-fn read_lines(take input: io.Reader) -> Loader {
-  var loading = Loader(), line_number = 0
-  input.each_line(max_line_bytes, line => {
-    line_number += 1
-    loading.read(line)
-  }) catch e {
-    match e {
-      Mistake(mistake) => fail Mistake { reason: "line {line_number}: {mistake.reason}" }
-      io.Error { reason: :too_large, .. } => fail Mistake {
-        reason: "line {line_number + 1}: a line may have at most {max_line_bytes} bytes",
-      }
-      io.Error(error) => fail error
-    }
-  }
-
-  loading
 }
 
 fn make_trip(options: Options) -> Report {
