@@ -1,19 +1,13 @@
-import ./loader { Loader }
+import ./helpers { NearStep, load_text }
 import ./rack { Plan }
 import ./snapshot
 import ./trip
-
-fn load(text: Str) -> World {
-  var loader = Loader()
-  for line in text.lines() { loader.read(line) }
-  loader.finish()
-}
 
 const heading = "table 6 4\nstep -7\nblocks 6\n"
 
 test "the cue ball takes the block on top of the free list" {
   (x, y) = each((0, 0), (5, 0), (0, 3), (5, 3))
-  var world = load("{heading}ball 3 1 2 7 blue 16777214 down 4\nfree 1-2 5 0 4")
+  var world = load_text("{heading}ball 3 1 2 7 blue 16777214 down 4\nfree 1-2 5 0 4")
   place(edit world, Spot { x, y })
   expect snapshot.text_of(world)
     == "{heading}ball 1 {x} {y} 16777215 red\nball 3 1 2 7 blue 16777214 down 4\nfree 2 5 0 4\n"
@@ -29,7 +23,7 @@ test "a cue ball that's refused changes nothing" {
     ("ball 5 1 2 7 red 16777215 down 3\nfree 0-4\n", 0, 0, Foul.number_taken),
   )
 
-  var world = load(heading + balls)
+  var world = load_text(heading + balls)
   expect refusal(edit world, Spot { x, y }) == foul
   expect snapshot.text_of(world) == heading + balls
 }
@@ -46,18 +40,18 @@ test "the cue ball may take the last free block, but needs one" {
   expect refusal(edit full, Spot { x: 0, y: 0 }) == Foul.heap_full
 }
 
-type FewBalls = Int where 1 <= it <= 16
-type FewSteps = Int where -60 <= it <= 60
+// These fit the table of 7 by 5 below, which has room for a rack of four rows.
+type SmallRack = Int where 1 <= it <= 16
 type Column = Int where 0 <= it < 7
 type Row = Int where 0 <= it < 5
 
 fn ball_lines(text: Str) -> List<Str> { text.lines().filter(line => line.starts_with("ball ")) }
 
 test "a table gains only the cue ball, and can still be saved and run back" (
-  balls: FewBalls,
+  balls: SmallRack,
   seed: u32,
-  start: FewSteps,
-  end: FewSteps,
+  start: NearStep,
+  end: NearStep,
   x: Column,
   y: Row,
 ) {
@@ -77,7 +71,7 @@ test "a table gains only the cue ball, and can still be saved and run back" (
 
   // Wherever it has got to, and whether or not it has merged, it rules out a second one.
   _ = trip.run_to(edit world, end, (_, _) => {})
-  var loaded = load(snapshot.text_of(world))
+  var loaded = load_text(snapshot.text_of(world))
   expect refusal(edit loaded, Spot { x, y })
     == if loaded.ball_at(x, y) is none { Foul.number_taken } else { Foul.cell_taken }
   _ = trip.run_to(edit loaded, start, (_, _) => {})

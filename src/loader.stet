@@ -51,7 +51,7 @@ fn read_lines(take input: io.Reader) -> Loader {
 }
 
 // Which line comes next, and what the earlier ones said.
-pub type Loader =
+type Loader =
   | wants_table
   | wants_step(TableSize)
   | wants_blocks(TableSize, Step)
@@ -61,10 +61,10 @@ pub type Loader =
 type TableSize { width: Side, height: Side } where width * height <= max_cells
 type WholeDraft = Draft where it.unnamed_block() is none
 
-pub fn Loader.new() -> Loader { :wants_table }
+fn Loader.new() -> Loader { :wants_table }
 
 // Takes a line without its LF. A CR may be left, as when a shell's `$(…)` has cut off the last LF.
-pub fn Loader.read(edit self, line: [u8]) fails Mistake {
+fn Loader.read(edit self, line: [u8]) fails Mistake {
   claim never panics
   claim terminates
 
@@ -97,7 +97,7 @@ pub fn Loader.read(edit self, line: [u8]) fails Mistake {
 }
 
 // Call this after the last line.
-pub fn Loader.finish(self) -> World fails Mistake {
+fn Loader.finish(self) -> World fails Mistake {
   claim never panics
   claim terminates
 

@@ -1,23 +1,10 @@
 import tasks
+import ./helpers { Few, NearStep, little_memory, load_text }
 import ./rack { Plan }
 import ./trip
 
-// The line is none if the text ended early.
-data Refused { line: Int?, reason: Text }
-
-fn load_text(text: Str) -> World fails Refused {
-  var loader = Loader()
-  for index, line in text.lines() {
-    loader.read(line) catch e {
-      fail Refused { line: index + 1, reason: e.reason.unquoted() }
-    }
-  }
-
-  loader.finish() catch e { fail Refused { line: none, reason: e.reason.unquoted() } }
-}
-
-fn refusal(text: Str) -> Refused? {
-  _ = load_text(text) catch e { return e }
+fn refusal(text: Str) -> Text? {
+  _ = load_text(text) catch mistake { return mistake.reason.unquoted() }
   none
 }
 
@@ -96,33 +83,31 @@ test "a wrong line is refused, with the reason" {
 
   var lines = sample + [""]
   lines[line - 1] = replacement
-  expect refusal(lines.join("\n")) == Refused { line, reason }
+  expect refusal(lines.join("\n")) == "line {line}: {reason}"
 }
 
 test "a snapshot that ends early is refused" {
-  expect load_text(sample[..each(0..6)].join("\n")) fails Refused { line: none, .. }
+  expect refusal(sample[..each(0..6)].join("\n")) is some(reason)
+    and reason.starts_with("the snapshot ends early: ")
 }
 
 test "a wrong snapshot of the largest table is refused without making room for it" {
-  (ending, line) = each(
-    ("", none),
-    ("free", some(5)),
-    ("free 1\nfree", some(6)),
-    ("ball 1 9999 9999 1 red", some(5)),
+  (ending, where_wrong) = each(
+    ("", "the snapshot ends early: "),
+    ("free", "line 5: "),
+    ("free 1\nfree", "line 6: "),
+    ("ball 1 9999 9999 1 red", "line 5: "),
   )
 
   text = "table 10000 10000\nstep 0\nblocks 2\nball 0 9999 9999 0 red\n{ending}"
-  tasks.isolated(limits: tasks.Limits { memory: 16 << 10 }, () => {
-    expect refusal(text) is some(refused) and refused.line == line
+  tasks.isolated(limits: little_memory, () => {
+    expect refusal(text) is some(reason) and reason.starts_with(where_wrong)
   })
 }
 
 fn state(world: World) -> (Int, Int, Int, List<u8>) {
   (world.width, world.height, world.time, world.heap.bytes())
 }
-
-type Few = Int where 1 <= it <= 60
-type NearStep = Int where -60 <= it <= 60
 
 test "a printed snapshot loads as the same table, and runs back to the start" (
   balls: Few,

@@ -2,22 +2,12 @@
 // as do those in end_to_end/, which has a file for each of the command's jobs.
 import tasks
 import server/scenarios { CommandResult, run_command, start_command }
+import ./helpers { little_memory }
 
 pub fn with_tool(scene: fn()) { scenarios.run(main, autostart: false, scene) }
 
 pub fn main_in_little_memory() -> u8 {
-  command(options => {
-    tasks.isolated(
-      limits: tasks.Limits { memory: 16 << 10 },
-      () => make_trip(options),
-    ) catch tasks.StopReport(stop) {
-      panic("the trip was stopped: {stop}")
-    }
-  })
-}
-
-pub fn whole_main_in_little_memory() -> u8 {
-  tasks.isolated(limits: tasks.Limits { memory: 16 << 10 }, () => main()) catch stop {
+  tasks.isolated(limits: little_memory, () => main()) catch stop {
     panic("the run was stopped: {stop}")
   }
 }
@@ -69,7 +59,7 @@ test "a rack with too many cells is refused, even if a side is left to its defau
     ("--balls 1000000 --height 15626 --watch", 6400, 15626),
   )
 
-  scenarios.run(whole_main_in_little_memory, autostart: false, () => {
+  scenarios.run(main_in_little_memory, autostart: false, () => {
     expect run_command(arguments) == CommandResult {
       exit_code: 2,
       stderr: "backspin: --width {width} times --height {height} is over the limit of 100000000 cells\n",

@@ -1,5 +1,6 @@
 import sim
 import tasks
+import ./helpers { Few, little_memory }
 import ./rack { Plan }
 
 test "the watcher sees each step of the way out and back" {
@@ -29,9 +30,9 @@ test "a one-way run shows the start and each step, in either direction" {
   expect seen == expected and world.time == target
 }
 
-// Runs a busy table for this many steps each way, and is stopped if that takes over 16 KB.
+// Runs a busy table for this many steps each way, and is stopped if it runs out of memory.
 fn run_in_little_memory(steps: Int, bytes_kept_per_step: Int) -> Report {
-  tasks.isolated(limits: tasks.Limits { memory: 16 << 10 }, () => {
+  tasks.isolated(limits: little_memory, () => {
     var world = rack.set_up(Plan { balls: 9, width: 6, height: 5 }), log = List<u8>()
     run(edit world, steps, (_, stage) => if stage == :going { log.grow_by(bytes_kept_per_step, 0) })
   })
@@ -48,13 +49,7 @@ test "that limit leaves no room for a log of one byte a step" {
   expect run_in_little_memory(50_000, 1) fails tasks.StopReport { reason: :memory, .. }
 }
 
-type FewBalls = Int where 1 <= it <= 60
-
-test "any rack comes back, however few blocks it has" (
-  balls: FewBalls,
-  spare: FewBalls,
-  seed: Int,
-) {
+test "any rack comes back, however few blocks it has" (balls: Few, spare: Few, seed: Int) {
   plan = Plan { balls, blocks: balls + spare - 1, width: 16, height: 9, seed }
   var world = rack.set_up(plan)
   expect run(edit world, 40, (_, _) => {}).is_restored()

@@ -56,26 +56,31 @@ test "only the last --cue counts" with scenarios {
   })
 }
 
-test "a cue ball merges like any other, and is still there as a passenger" with scenarios {
-  merged = "table 6 4\nstep 1\nblocks 5\nball 3 1 2 7 red 16777215 down 0\nfree 4 0-2\n"
+const cue_ball_aboard =
+  "table 6 4\nstep 1\nblocks 5\nball 3 1 2 7 red 16777215 down 0\nfree 4 0-2\n"
+
+test "a cue ball merges like any other" with scenarios {
   with_tool(() => {
     write_file("one.txt", one_red)
-    expect run_command("--load one.txt --cue 2,1 --to 1") == CommandResult { stdout: merged }
-    expect run_command("--load - --cue 0,0 {each("", "--to 1", "--watch")}", input: merged)
-      == CommandResult {
-        exit_code: 2,
-        stderr: "backspin: --cue needs the number 16777215, but a ball already has it\n",
-      }
+    expect run_command("--load one.txt --cue 2,1 --to 1")
+      == CommandResult { stdout: cue_ball_aboard }
   })
 }
 
-test "a passenger with the cue ball's number rules out a round trip with one" with scenarios {
+test "a passenger with the cue ball's number rules out any run with another" with scenarios {
+  arguments = each(
+    "--load - --cue 0,0",
+    "--load - --cue 0,0 --to 1",
+    "--load - --cue 0,0 --watch",
+    "--load cued.txt --cue 4,2 --steps 5",
+  )
+
   with_tool(() => {
     write_file(
       "cued.txt",
       "table 6 4\nstep 0\nblocks 3\nball 0 1 1 7 red 16777215 down 3\nfree 1-2\n",
     )
-    expect run_command("--load cued.txt --cue 4,2 --steps 5") == CommandResult {
+    expect run_command(arguments, input: cue_ball_aboard) == CommandResult {
       exit_code: 2,
       stderr: "backspin: --cue needs the number 16777215, but a ball already has it\n",
     }

@@ -1,6 +1,6 @@
 // The texts that --load accepts, and how it refuses the others.
 import server/scenarios { CommandResult, run_command, write_file }
-import ../main { whole_main_in_little_memory, with_tool }
+import ../main { main_in_little_memory, with_tool }
 import ./common { six_at_150 }
 
 test "a collision can be set up by hand" with scenarios {
@@ -108,7 +108,7 @@ test "a snapshot with too many cells is refused at its table line" with scenario
     ),
   )
 
-  scenarios.run(whole_main_in_little_memory, autostart: false, () => {
+  scenarios.run(main_in_little_memory, autostart: false, () => {
     write_file("huge.txt", text)
     expect run_command("--load {each("huge.txt --to 0", "-")}", input: text) == CommandResult {
       exit_code: 2,

@@ -1,6 +1,6 @@
 // No run keeps a history, so a long one fits in little memory.
 import server/scenarios { run_command }
-import ../main { main_in_little_memory, whole_main_in_little_memory }
+import ../main { main_in_little_memory }
 
 test "the command and its pictures keep nothing from step to step" with scenarios {
   scenarios.run(main_in_little_memory, autostart: false, () => {
@@ -19,7 +19,7 @@ test "an animation keeps no frames" with scenarios {
 
 test "a one-way run keeps nothing from step to step" with scenarios {
   target = each(50_000, -50_000)
-  scenarios.run(whole_main_in_little_memory, autostart: false, () => {
+  scenarios.run(main_in_little_memory, autostart: false, () => {
     result = run_command("--balls 9 --width 6 --height 5 --to {target}")
     expect result.exit_code == 0 and result.stdout.contains("\nstep {target}\n")
   })
