@@ -34,8 +34,8 @@ fn refusal(edit world: World, spot: Spot) -> Foul? {
 }
 
 test "the cue ball may take the last free block, but needs one" {
-  var roomy = rack.set_up(Plan { balls: 6, blocks: 7 })
-  var full = rack.set_up(Plan { balls: 6, blocks: 6 })
+  var roomy = rack.set_up(Plan { balls: 6, blocks: 7, seed: 1 })
+  var full = rack.set_up(Plan { balls: 6, blocks: 6, seed: 1 })
   expect refusal(edit roomy, Spot { x: 0, y: 0 }) is none
   expect refusal(edit full, Spot { x: 0, y: 0 }) == Foul.heap_full
 }

@@ -11,6 +11,12 @@ import ./world { World }
 
 type StepCount = Int where it >= 0
 
+// These options are optional, and don't have defaults of their own, since Options has to know
+// whether each was given. Its comments are the help, so they spell the numbers out.
+const default_balls = 100
+const default_steps = 200
+const default_seed = 1
+
 // Runs billiard balls forward on a reversible heap, runs them backward, and checks that every byte
 // of the heap is as it began. In the pictures, o is a ball, @ is a merged pair and _ is a free
 // block. A table, racked or loaded, has at most 100000000 cells (its width times its height).
@@ -44,7 +50,18 @@ Options is cli.Cli {
   watch as "-w --watch"
 }
 
-fn Options.steps_wanted(self) -> Int { @steps else 200 }
+fn Options.steps_wanted(self) -> Int { @steps else default_steps }
+
+fn Options.rack_plan(self) -> Plan {
+  Plan {
+    balls: @balls else default_balls,
+    seed: @seed else default_seed,
+    blocks: @blocks,
+    width: @width,
+    height: @height,
+    expects_cue_ball: @cue is not none,
+  }
+}
 
 // Input is only ever read by lines, and never with room for a longer one than this. The loader does
 // the reading, but these claims are in main's file so that they cover the whole program.
@@ -132,17 +149,11 @@ fn starting_world(options: Options) -> World {
 }
 
 fn load_or_rack(options: Options) -> World {
-  if options.load is some(file) { return loader.load(file.path()) }
-
-  Options { balls, blocks, width, height, seed, .. } = options
-  rack.set_up(Plan {
-    balls: balls else 100,
-    blocks,
-    width,
-    height,
-    seed: seed else rack.default_seed,
-    expects_cue_ball: options.cue is not none,
-  })
+  if options.load is some(file) {
+    loader.load(file.path())
+  } else {
+    rack.set_up(options.rack_plan())
+  }
 }
 
 fn make_trip(options: Options) -> Report {

@@ -31,6 +31,16 @@ test "the help says that --load only reads" with scenarios {
   })
 }
 
+test "the help gives the defaults that are used" with scenarios {
+  (option, value) =
+    each(("--balls", default_balls), ("--steps", default_steps), ("--seed", default_seed))
+
+  with_tool(() => {
+    help = run_command("--help").stdout
+    expect help.lines().any(line => line.contains(option) and line.contains("({value} by default)"))
+  })
+}
+
 test "options that can't work are refused" with scenarios {
   (arguments, message) = each(
     ("--blocks 99", "--blocks must be at least 100, since each ball needs one"),

@@ -32,14 +32,14 @@ test "balls are colored if the screen can show it" {
 }
 
 test "a shrunk table is shaded by how full each patch is" {
-  world = rack.set_up(Plan { balls: 16, width: 8, height: 4 })
+  world = rack.set_up(Plan { balls: 16, width: 8, height: 4, seed: 1 })
   expect draw_table(world, Screen { columns: 6, rows: 10 }).lines()
     == ["┌────┐", "│ ▓▒ │", "│▓██▒│", "└────┘"]
 }
 
 test "a picture fits its screen" {
   screen = Screen { columns: each(60, 80, 133), rows: each(9, 24) }
-  world = rack.set_up(Plan { balls: each(1, 100, 121, 700) })
+  world = rack.set_up(Plan { balls: each(1, 100, 121, 700), seed: 1 })
   lines = draw(world, :turning, screen).lines()
   expect lines.size < screen.rows and lines.all(line => line.char_count() <= screen.columns)
 }

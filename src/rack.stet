@@ -12,15 +12,13 @@ pub type BallCount = Int where 1 <= it <= max_balls
 pub const max_blocks = 2 * max_balls
 pub type BlockCount = Int where 1 <= it <= max_blocks
 
-pub const default_seed = 1
-
 // What's left out is chosen to suit the number of balls.
 pub data Plan {
   balls: BallCount,
+  seed: Int,
   blocks: BlockCount? = none,
   width: Side? = none,
   height: Side? = none,
-  seed: Int = default_seed,
   expects_cue_ball: Bool = false,
 }
 

@@ -4,7 +4,7 @@ import ./helpers { Few, little_memory }
 import ./rack { Plan }
 
 test "the watcher sees each step of the way out and back" {
-  var world = rack.set_up(Plan { balls: 20 }), seen = List<(Stage, Int)>()
+  var world = rack.set_up(Plan { balls: 20, seed: 1 }), seen = List<(Stage, Int)>()
   report = run(edit world, 2, (now, stage) => seen.push((stage, now.time)))
   expect report.steps == 2 and report.changed_bytes > 0 and report.is_restored()
   expect seen == [
@@ -25,7 +25,7 @@ test "a one-way run shows the start and each step, in either direction" {
     (0, [(:start, 0)]),
   )
 
-  var world = rack.set_up(Plan { balls: 20 }), seen = List<(Stage, Int)>()
+  var world = rack.set_up(Plan { balls: 20, seed: 1 }), seen = List<(Stage, Int)>()
   expect run_to(edit world, target, (now, stage) => seen.push((stage, now.time))) is none
   expect seen == expected and world.time == target
 }
@@ -33,7 +33,7 @@ test "a one-way run shows the start and each step, in either direction" {
 // Runs a busy table for this many steps each way, and is stopped if it runs out of memory.
 fn run_in_little_memory(steps: Int, bytes_kept_per_step: Int) -> Report {
   tasks.isolated(limits: little_memory, () => {
-    var world = rack.set_up(Plan { balls: 9, width: 6, height: 5 }), log = List<u8>()
+    var world = rack.set_up(Plan { balls: 9, width: 6, height: 5, seed: 1 }), log = List<u8>()
     run(edit world, steps, (_, stage) => if stage == :going { log.grow_by(bytes_kept_per_step, 0) })
   })
 }
@@ -63,7 +63,7 @@ test "one wrong byte anywhere is counted" {
 }
 
 test "the final comparison looks at every byte of the world's heap" {
-  world = rack.set_up(Plan { balls: 1 })
+  world = rack.set_up(Plan { balls: 1, seed: 1 })
   start = world.heap.bytes()
   expect bytes_changed(world, start) == 0
   var other = copy start
