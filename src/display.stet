@@ -6,10 +6,12 @@ import ./picture { Screen }
 import ./trip { Stage }
 import ./world { World }
 
-// Unless it's watching, a display only shows the start, the turning point and the end.
-pub data Display { is_watching: Bool, delay: Duration }
+// Which moments of a run are drawn. The landmarks are the start, the turning point and the end.
+pub type Frames = nothing | landmarks | every_step
 
-// An animation stays on each of those three for this many frames.
+pub data Display { frames: Frames, delay: Duration }
+
+// An animation stays on each landmark for this many frames.
 const landmark_frames = 25
 
 const go_home = "\u{1b}[H"
@@ -17,12 +19,21 @@ const erase_line_end = "\u{1b}[K"
 const erase_below = "\u{1b}[J"
 
 pub fn Display.show(self, world: World, stage: Stage) {
-  is_landmark = stage is :start | :turning | :home
-  if not (is_landmark or @is_watching) { return }
+  is_shown = match @frames {
+    :nothing => false
+    :landmarks => is_landmark(stage)
+    :every_step => true
+  }
 
+  if is_shown { @print_frame(world, stage) }
+}
+
+fn is_landmark(stage: Stage) -> Bool { stage is :start | :turning | :home }
+
+fn Display.print_frame(self, world: World, stage: Stage) {
   screen = find_screen()
   frame = picture.draw(world, stage, screen)
-  if not (@is_watching and Terminal.is_terminal(:output)) {
+  if not (@frames == :every_step and Terminal.is_terminal(:output)) {
     io.write_stdout(frame + "\n")
     return
   }
@@ -34,7 +45,7 @@ pub fn Display.show(self, world: World, stage: Stage) {
   // A window that's too short shows the top of the frame, since more would scroll it.
   lines = frame.lines().first_items(screen.rows - 1).map(line => "{line}{erase_line_end}\n")
   io.write_stdout(go_home + lines.join("") + erase_below)
-  _ = tasks.sleep(if is_landmark { @delay * landmark_frames } else { @delay })
+  _ = tasks.sleep(if is_landmark(stage) { @delay * landmark_frames } else { @delay })
 }
 
 fn find_screen() -> Screen {

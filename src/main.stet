@@ -2,7 +2,7 @@ import cli
 import io
 import ./cue { Foul, Spot }
 import ./cuts { Side }
-import ./display { Display }
+import ./display { Display, Frames }
 import ./loader { Mistake }
 import ./rack { BallCount, BlockCount, Plan }
 import ./snapshot { Step }
@@ -11,8 +11,8 @@ import ./world { World }
 
 type StepCount = Int where it >= 0
 
-// These options are optional, and don't have defaults of their own, since Options has to know
-// whether each was given. Its comments are the help, so they spell the numbers out.
+// These aren't defaults of Options' fields, since its `where` has to know whether each was given.
+// Its comments are the help, so they spell the numbers out.
 const default_balls = 100
 const default_steps = 200
 const default_seed = 1
@@ -63,6 +63,12 @@ fn Options.rack_plan(self) -> Plan {
   }
 }
 
+fn Options.display(self) -> Display {
+  // A one-way run that isn't watched prints a snapshot, and nothing may come before that.
+  frames: Frames = if @watch { :every_step } else if @to is none { :landmarks } else { :nothing }
+  Display { frames, delay: @delay }
+}
+
 // Input is only ever read by lines, and never with room for a longer one than this. The loader does
 // the reading, but these claims are in main's file so that they cover the whole program.
 claim before io.Reader.each_line(_, limit) { limit <= 200_000_000 }
@@ -91,15 +97,19 @@ fn main() -> u8 {
     or print_report returned _
     or read_options returned none
     or go_one_way returned 0
-  claim before go_one_way(_, target) {
-    last read_options returned some(options) and options.to == target
+
+  // A one-way run goes to the step that was asked for, and has frames just when it's watched.
+  claim before go_one_way(_, target, display) {
+    last read_options returned some(options)
+      and options.to == target
+      and (display.frames != :nothing) == options.watch
   }
 
   command(make_trip)
 }
 
 // The trip is a parameter so that a test can pass one that goes wrong.
-fn command(make: fn(Options) -> Report fails rack.Misfit | Mistake | Foul | io.Error) -> u8 {
+fn command(make: fn(edit World, Int, Display) -> Report fails io.Error) -> u8 {
   // Whenever a report is printed, the exit code gives the same verdict.
   claim every print_report(report, _) returned _ {
     result == if report.wrong_bytes == 0 { 0 } else { 1 }
@@ -107,9 +117,11 @@ fn command(make: fn(Options) -> Report fails rack.Misfit | Mistake | Foul | io.E
 
   {
     options = read_options() else return 0
-    if options.to is some(target) { return go_one_way(options, target) }
+    var world = starting_world(options)
+    display = options.display()
+    if options.to is some(target) { return go_one_way(edit world, target, display) }
 
-    report = make(options)
+    report = make(edit world, options.steps_wanted(), display)
     print_report(report, options.steps_wanted())
     if report.is_restored() { 0 } else { 1 }
   } catch e {
@@ -156,14 +168,12 @@ fn load_or_rack(options: Options) -> World {
   }
 }
 
-fn make_trip(options: Options) -> Report {
-  var world = starting_world(options)
-  display = Display { is_watching: options.watch, delay: options.delay }
-  trip.run(edit world, options.steps_wanted(), (now, stage) => display.show(now, stage))
+fn make_trip(edit world: World, steps: Int, display: Display) -> Report {
+  trip.run(edit world, steps, (now, stage) => display.show(now, stage))
 }
 
 // Returns the exit code.
-fn go_one_way(options: Options, target: Step) -> u8 {
+fn go_one_way(edit world: World, target: Step, display: Display) -> u8 {
   // It exits with 0 just when it reached the step that was asked for.
   claim before trip.run_to(_, step, _) { step == target }
   claim if succeeds {
@@ -171,20 +181,21 @@ fn go_one_way(options: Options, target: Step) -> u8 {
   }
 
   // It prints frames or else one snapshot, which is taken after the run.
-  claim if options.watch { print_snapshot never called } else { Display.show never called }
-  claim if succeeds and not options.watch {
+  spec has_frames = display.frames != :nothing
+  claim if has_frames {
+    print_snapshot never called
+  } else {
+    io.write_stdout.calls.size == print_snapshot.calls.size
+  }
+
+  claim if succeeds and not has_frames {
     print_snapshot.calls.size == 1 and print_snapshot returned _
   }
 
   claim before print_snapshot(_) { trip.run_to returned _ }
 
-  var world = starting_world(options)
-  display = Display { is_watching: options.watch, delay: options.delay }
-  not_reached = trip.run_to(edit world, target, (now, stage) => {
-    if options.watch { display.show(now, stage) }
-  })
-
-  if not options.watch { print_snapshot(world) }
+  not_reached = trip.run_to(edit world, target, (now, stage) => display.show(now, stage))
+  if display.frames == :nothing { print_snapshot(world) }
   step = not_reached else return 0
   io.report(4, "backspin: the heap was too full for step {step}")
 }

@@ -87,9 +87,14 @@ test "a table that's too narrow and has too many cells is refused as too small" 
 }
 
 fn main_with_a_bad_trip() -> u8 {
-  command(options => Report { ..make_trip(options), wrong_bytes: 1 })
+  command((edit world, steps, display) => Report {
+    ..make_trip(edit world, steps, display),
+    wrong_bytes: 1,
+  })
 }
 
+// The real trip is proved never to have a mismatch, so the proofs would still pass if `command`
+// returned 0 for one. Only this test would catch that.
 test "a mismatch is reported, and exits with 1" with scenarios {
   (arguments, size) = each(("", "3,204"), ("--blocks 125", "2,004"))
   scenarios.run(main_with_a_bad_trip, autostart: false, () => {
