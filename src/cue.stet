@@ -1,6 +1,6 @@
 // The cue ball: one more ball, which is put on a table before its run begins.
 import ./ball { Ball, max_number }
-import ./cuts { max_side }
+import ./limits { max_side }
 import ./world { World }
 
 // No racked ball has a number this high.
@@ -40,6 +40,8 @@ Foul is Shown {
 }
 
 pub fn place(edit world: World, spot: Spot) fails Foul {
+  // These claims spell out the cue ball that users are promised. If they used `cue_ball` or
+  // `max_number`, a slip there would change them too, and still be proved.
   spec before = old world
   claim succeeds
     == (spot.x < before.width

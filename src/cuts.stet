@@ -2,11 +2,8 @@
 //
 // Cells are numbered row by row, and include a border for the cushions. Squares are numbered in
 // reading order.
+import ./limits { Side }
 import ./rules { Flip, both_ways, left_right, top_bottom }
-
-// The limit keeps every cell's number within 32 bits.
-pub const max_side = 65_000
-pub type Side = Int where 1 <= it <= max_side
 
 // The column and row where the first square begins.
 pub type Offset = Int where 0 <= it <= 1

@@ -1,11 +1,9 @@
 // Reads a snapshot a line at a time, and refuses the first line that makes it wrong.
 import io
 import ./ball { Axis, Ball, Cargo, Color, Number, fuse_length, max_number }
-import ./cuts { Side, max_side }
 import ./heap { Address }
-import ./rack { max_blocks }
-import ./snapshot { Step, max_line_bytes, max_step }
-import ./world { Clash, Draft, Seat, World, max_cells }
+import ./limits { Side, Step, max_blocks, max_cells, max_line_bytes, max_side, max_step }
+import ./world { Clash, Draft, Seat, World }
 
 pub data Mistake { reason: LogLine }
 

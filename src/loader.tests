@@ -2,6 +2,7 @@ import tasks
 import ./helpers { Few, NearStep, little_memory, load_text }
 import ./rack { Plan }
 import ./trip
+import ./snapshot
 
 fn refusal(text: Str) -> Text? {
   _ = load_text(text) catch mistake { return mistake.reason.unquoted() }

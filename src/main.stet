@@ -1,11 +1,11 @@
 import cli
 import io
 import ./cue { Foul, Spot }
-import ./cuts { Side }
 import ./display { Display, Frames }
+import ./limits { BallCount, BlockCount, Side, Step }
 import ./loader { Mistake }
-import ./rack { BallCount, BlockCount, Plan }
-import ./snapshot { Step }
+import ./rack { Plan }
+import ./snapshot
 import ./trip { Report }
 import ./world { World }
 
@@ -70,7 +70,8 @@ fn Options.display(self) -> Display {
 }
 
 // Input is only ever read by lines, and never with room for a longer one than this. The loader does
-// the reading, but these claims are in main's file so that they cover the whole program.
+// the reading, but these claims are in main's file so that they cover the whole program. The
+// number isn't written as max_line_bytes, so that a slip in that constant can't loosen the claim.
 claim before io.Reader.each_line(_, limit) { limit <= 200_000_000 }
 claim never uses Stdin except [io.stdin, io.Reader.each_line]
 

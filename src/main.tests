@@ -19,7 +19,7 @@ test "help is printed, and nothing is run" with scenarios {
     expect result.stdout.starts_with("usage: backspin [options]\nRuns billiard balls forward")
     expect result.stdout.contains("\n  --load FILE ") and result.stdout.contains("\n  --to STEP ")
     expect result.stdout.contains("\n  --cue COLUMN,ROW ")
-    expect result.stdout.contains(" at most {world.max_cells} cells ")
+    expect result.stdout.contains(" at most {limits.max_cells} cells ")
     expect result.stdout.ends_with("\n  -h, --help\n")
   })
 }

@@ -1,16 +1,8 @@
 // The starting position: a triangle of balls in the middle of the table, in four colored bands.
 import random
 import ./ball { Axis, Ball, Cargo, Color, fuse_length }
-import ./cuts { Side }
-import ./world { World, max_cells }
-
-// A racked ball may be a merged pair, and a block has 24 bits for a ball's number.
-const max_balls = 8_000_000
-pub type BallCount = Int where 1 <= it <= max_balls
-
-// Even the largest rack can't use more than this.
-pub const max_blocks = 2 * max_balls
-pub type BlockCount = Int where 1 <= it <= max_blocks
+import ./limits { BallCount, BlockCount, Side, max_blocks, max_cells }
+import ./world { World }
 
 // What's left out is chosen to suit the number of balls.
 pub data Plan {

@@ -8,12 +8,6 @@
 import ./heap { Address }
 import ./world { Seat, World }
 
-pub const max_step = 1_000_000_000
-pub type Step = Int where -max_step <= it <= max_step
-
-// This counts a line's comment and its ending, and leaves room for the longest free list.
-pub const max_line_bytes = 200_000_000
-
 // Free blocks that rise by one.
 data Run { first: Address, last: Address }
 

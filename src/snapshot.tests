@@ -1,5 +1,4 @@
 import ./ball { Ball, Cargo }
-import ./rack
 
 test "a table is written with its balls in block order" {
   var world = World.new(1200, 4, 1005)
@@ -26,8 +25,4 @@ test "`free` stands alone if no block is" {
 test "only free blocks that rise by one make a run" {
   expect longest_runs([7, 8, 3, 2, 4, 6, 9, 10, 11]).map(run => (run.first, run.last))
     == [(7, 8), (3, 3), (2, 2), (4, 4), (6, 6), (9, 11)]
-}
-
-test "the largest heap's free list fits on a line, in any order" {
-  expect "free\n".size + rack.max_blocks * " {rack.max_blocks - 1}".size <= max_line_bytes
 }

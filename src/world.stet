@@ -20,17 +20,15 @@ import ./ball {
   motion_of, moved, pack, unpack, unpacking_loses_nothing,
 }
 import ./cuts {
-  Cuts, Side, Site, cell_at_corner, corner_cell, every_square_fits, is_in_square, is_on_table,
-  site_is_at, squares_are_apart, squares_cover_the_table,
+  Cuts, Site, cell_at_corner, corner_cell, every_square_fits, is_in_square, is_on_table, site_is_at,
+  squares_are_apart, squares_cover_the_table,
 }
 import ./heap { Address, Capacity, Contents, Full, Heap, cleared, null }
+import ./limits { Side, max_cells }
 import ./rules {
   Direction, Flip, Square, aged, both_ways, count_in, count_of, heading, is_due, mirrored,
 }
 import ./sweep { Layout, Patch, calm_patch_only_rolls, top }
-
-// A cell takes 4 bytes, so the largest table takes about 400 MB.
-pub const max_cells = 100_000_000
 
 // How often a step used the allocator.
 pub data Traffic { splits: Int = 0, merges: Int = 0 }
@@ -60,6 +58,7 @@ pub fn World.new(width: Side, height: Side, capacity: Capacity) -> World {
 
 fn empty_cells(width: Side, height: Side) -> List<Address> {
   // Every table's cells are made here, so no snapshot or option can get room for more than this.
+  // The number isn't written as max_cells, so that a slip in that constant can't loosen the rule.
   proved require width * height <= 100_000_000
 
   List.filled((width + 2) * (height + 2) + strip_cells, null)
