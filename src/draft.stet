@@ -6,8 +6,7 @@ pub type Clash = block(Address) | cell(x: Int, y: Int) | number(Number)
 // A draft's memory goes by what has been added, and not by the table's cells, so a wrong
 // description of a huge table is refused without making room for it.
 pub type Draft {
-  pub readonly width: Side,
-  pub readonly height: Side,
+  pub readonly size: TableSize,
   pub readonly time: Int,
   pub readonly capacity: Capacity,
   pub readonly seats: List<Seat> = [],
@@ -16,7 +15,6 @@ pub type Draft {
   used_cells: Set<Cell> = Set(),
   used_numbers: BitSet = BitSet(),
 }
-  claim @width * @height <= max_cells
   // No two balls have the same block, cell or number.
   claim every j in 0..@seats.size {
     every i in 0..j { @seats[i].is_apart_from(@seats[j]) }
@@ -25,21 +23,19 @@ pub type Draft {
   claim every j, block in @free {
     block < @capacity and every i in 0..j { @free[i] != block }
   }
-  claim every seat in @seats {
-    seat.fits(@width, @height, @capacity) and not @free.has(seat.block)
-  }
+  claim every seat in @seats { seat.fits(@size, @capacity) and not @free.has(seat.block) }
   // The sets keep up with the lists.
   claim every block: Address {
     @named_blocks.has(block) == (@free.has(block) or any seat in @seats { seat.block == block })
   }
   claim every seat in @seats {
-    @used_cells.has(seat.cell(@width))
+    @used_cells.has(seat.cell(@size.width))
       and @used_numbers.has(seat.ball.number)
       and @used_numbers.has(highest_number(seat.ball))
   }
 
-spec fn Seat.fits(self, width: Side, height: Side, capacity: Capacity) -> Bool {
-  @block < capacity and 0 <= @x < width and 0 <= @y < height
+spec fn Seat.fits(self, size: TableSize, capacity: Capacity) -> Bool {
+  @block < capacity and 0 <= @x < size.width and 0 <= @y < size.height
 }
 
 spec fn Seat.is_apart_from(self, other: Seat) -> Bool {
@@ -56,19 +52,17 @@ spec fn highest_number(ball: Ball) -> Number {
   if ball.cargo is some(cargo) { cargo.passenger } else { ball.number }
 }
 
-pub fn Draft.new(width: Side, height: Side, time: Int, capacity: Capacity) -> Draft {
-  proved require width * height <= max_cells
-
-  Draft { width, height, time, capacity }
+pub fn Draft.new(size: TableSize, time: Int, capacity: Capacity) -> Draft {
+  Draft { size, time, capacity }
 }
 
 pub fn Draft.add_ball(edit self, seat: Seat) fails Clash {
-  require seat.block < @capacity, 0 <= seat.x < @width, 0 <= seat.y < @height
+  require seat.block < @capacity, 0 <= seat.x < @size.width, 0 <= seat.y < @size.height
   claim @free == old @free and @seats == if succeeds { old @seats + [seat] } else { old @seats }
   claim never panics
 
   Seat { block, x, y, ball } = seat
-  cell = cell_number(x, y, @width)
+  cell = cell_number(x, y, @size.width)
   if @named_blocks.has(block) { fail Clash.block(block) }
   if @used_cells.has(cell) { fail Clash.cell(x, y) }
   if @used_numbers.has(ball.number) { fail Clash.number(ball.number) }
@@ -111,23 +105,23 @@ pub fn Draft.build(self) -> World {
   claim @describes(result)
   claim never panics
 
-  var heap = Heap.with_free_list(@capacity, @free), cells = empty_cells(@width, @height)
+  var heap = Heap.with_free_list(@capacity, @free), cells = empty_cells(@size)
   for done, seat in @seats {
     invariant @is_built_up_to(done, cells, heap)
 
-    proof seat_has_a_cell(seat, @width, @height)
-    cell = cell_number(seat.x, seat.y, @width)
+    proof seat_has_a_cell(seat, @size)
+    cell = cell_number(seat.x, seat.y, @size.width)
     heap.write(seat.block, pack(cell, seat.ball))
     cells[cell] = seat.block
   }
 
-  World { width: @width, height: @height, heap, time: @time, cells }
+  World { width: @size.width, height: @size.height, heap, time: @time, cells }
 }
 
 // True if the world has this size, step and free list, and each of these balls in its block.
 pub spec fn Draft.describes(self, world: World) -> Bool {
-  world.width == @width
-    and world.height == @height
+  world.width == @size.width
+    and world.height == @size.height
     and world.time == @time
     and world.heap.capacity() == @capacity
     and world.heap.free_list() == @free.reversed()

@@ -2,7 +2,8 @@
 import io
 import ./ball { Axis, Ball, Cargo, Color, Number, fuse_length, max_number }
 import ./heap { Address }
-import ./limits { Side, Step, max_blocks, max_cells, max_line_bytes, max_side, max_step }
+import ./limits { Step, max_blocks, max_cells, max_line_bytes, max_side, max_step }
+import ./table_size { TableSize }
 import ./world { Clash, Draft, Seat, World }
 
 pub data Mistake { reason: LogLine }
@@ -56,7 +57,6 @@ type Loader =
   | wants_ball_or_free(Draft)
   | wants_nothing(WholeDraft)
 
-type TableSize { width: Side, height: Side } where width * height <= max_cells
 type WholeDraft = Draft where it.unnamed_block() is none
 
 fn Loader.new() -> Loader { :wants_table }
@@ -78,7 +78,7 @@ fn Loader.read(edit self, line: [u8]) fails Mistake {
     }
     :wants_blocks(size, step) if keyword == "blocks" => {
       capacity = number_in(words.next(), 1, max_blocks, "the number of blocks")
-      self = :wants_ball_or_free(Draft(size.width, size.height, step, capacity))
+      self = :wants_ball_or_free(Draft(size, step, capacity))
     }
     :wants_ball_or_free(draft) if keyword == "ball" => {
       seat = read_seat(edit words, draft)
@@ -117,17 +117,15 @@ fn Loader.wanted(self) -> LogLine {
 fn read_table_size(edit words: Words) -> TableSize fails Mistake {
   width = number_in(words.next(), 1, max_side, "the width")
   height = number_in(words.next(), 1, max_side, "the height")
-  if width * height > max_cells {
+  TableSize(width, height) catch _ {
     fail Mistake { reason: "a table may have at most {max_cells} cells" }
   }
-
-  TableSize { width, height }
 }
 
 fn read_seat(edit words: Words, draft: Draft) -> Seat fails Mistake {
   block = block_in(words.next(), draft)
-  x = number_in(words.next(), 0, draft.width - 1, "the column")
-  y = number_in(words.next(), 0, draft.height - 1, "the row")
+  x = number_in(words.next(), 0, draft.size.width - 1, "the column")
+  y = number_in(words.next(), 0, draft.size.height - 1, "the row")
   number = Number(number_in(words.next(), 0, max_number, "the ball's number"))
   color = Color.from_name(words.next().utf8_lossy())
     else fail Mistake { reason: "the color must be red, yellow, green or blue" }

@@ -1,8 +1,9 @@
 import ./ball { Cargo }
 import ./rack { Plan }
+import ./table_size { TableSize }
 
 fn two_balls(blocks: Int) -> World {
-  var world = World.new(4, 2, blocks)
+  var world = World.new(TableSize(4, 2), blocks)
   world.place(0, 0, Ball { number: 1, color: :red })
   cargo = Cargo { passenger: 3, axis: :down, fuse: 0 }
   world.place(2, 1, Ball { number: 2, color: :blue, cargo })

@@ -2,6 +2,7 @@
 import random
 import ./ball { Axis, Ball, Cargo, Color, fuse_length }
 import ./limits { BallCount, BlockCount, Side, max_blocks, max_cells }
+import ./table_size { TableSize }
 import ./world { World }
 
 // What's left out is chosen to suit the number of balls.
@@ -46,9 +47,9 @@ pub fn set_up(plan: Plan) -> World fails Misfit {
   blocks = plan.blocks else min(2 * plan.balls + Int(plan.expects_cue_ball), max_blocks)
   if blocks < plan.balls { fail Misfit.heap_too_small(plan.balls) }
   if width < base or height < rows { fail Misfit.table_too_small(base, rows) }
-  if width * height > max_cells { fail Misfit.table_too_large(width, height) }
+  size = TableSize(width, height) catch _ { fail Misfit.table_too_large(width, height) }
 
-  var world = World.new(width, height, blocks), rng = random.new(plan.seed)
+  var world = World.new(size, blocks), rng = random.new(plan.seed)
   for row in 0..rows {
     first = row * row
     count = min(2 * row + 1, plan.balls - first)

@@ -1,7 +1,8 @@
 import ./ball { Ball, Cargo }
+import ./table_size { TableSize }
 
 test "a table is written with its balls in block order" {
-  var world = World.new(1200, 4, 1005)
+  var world = World.new(TableSize(1200, 4), 1005)
   cargo = Cargo { passenger: 16_777_215, axis: :down, fuse: 14 }
   world.place(1199, 3, Ball { number: 7000, color: :green, cargo })
   world.place(0, 0, Ball { number: 0, color: :red })
@@ -17,7 +18,7 @@ test "a table is written with its balls in block order" {
 }
 
 test "`free` stands alone if no block is" {
-  var world = World.new(1, 1, 1)
+  var world = World.new(TableSize(1, 1), 1)
   world.place(0, 0, Ball { number: 1, color: :blue })
   expect text_of(world).ends_with(" blue\nfree\n")
 }

@@ -24,11 +24,12 @@ import ./cuts {
   squares_are_apart, squares_cover_the_table,
 }
 import ./heap { Address, Capacity, Contents, Full, Heap, cleared, null }
-import ./limits { Side, max_cells }
+import ./limits { Side }
 import ./rules {
   Direction, Flip, Square, aged, both_ways, count_in, count_of, heading, is_due, mirrored,
 }
 import ./sweep { Layout, Patch, calm_patch_only_rolls, top }
+import ./table_size { TableSize }
 
 // How often a step used the allocator.
 pub data Traffic { splits: Int = 0, merges: Int = 0 }
@@ -50,18 +51,22 @@ pub unique type World {
   // Balls and the blocks in use are paired off. guarantees.stet says what follows from that.
   claim is_seated(@cells, @heap, @width, @height)
 
-pub fn World.new(width: Side, height: Side, capacity: Capacity) -> World {
-  proved require width * height <= max_cells
-
-  World { width, height, heap: Heap.new(capacity), time: 0, cells: empty_cells(width, height) }
+pub fn World.new(size: TableSize, capacity: Capacity) -> World {
+  World {
+    width: size.width,
+    height: size.height,
+    heap: Heap.new(capacity),
+    time: 0,
+    cells: empty_cells(size),
+  }
 }
 
-fn empty_cells(width: Side, height: Side) -> List<Address> {
+fn empty_cells(size: TableSize) -> List<Address> {
   // Every table's cells are made here, so no snapshot or option can get room for more than this.
   // The number isn't written as max_cells, so that a slip in that constant can't loosen the rule.
-  proved require width * height <= 100_000_000
+  proved require size.width * size.height <= 100_000_000
 
-  List.filled((width + 2) * (height + 2) + strip_cells, null)
+  List.filled((size.width + 2) * (size.height + 2) + strip_cells, null)
 }
 
 inline fn World.stride(self) -> Int { @width + 2 }

@@ -19,7 +19,7 @@ fn scatter(width: Side, height: Side, share: F64, spare: Int, seed: Int) -> (Wor
   }
 
   capacity = balls.size + spare
-  var world = World.new(width, height, capacity)
+  var world = World.new(TableSize(width, height), capacity)
   var model = Model { width, height, free: List.filled_by(capacity, i => u32(capacity - 1 - i)) }
   rng.shuffle(edit balls)
   for (x, y, ball) in balls {
@@ -107,7 +107,7 @@ test "the fast path leaves only the squares with a cushion, a split or a merge" 
 }
 
 test "a step backward can find the heap full too, and then changes nothing" {
-  var world = World.new(6, 6, 1)
+  var world = World.new(TableSize(6, 6), 1)
   cargo = Cargo { passenger: 2, axis: :across, fuse: 0 }
   world.place(2, 2, Ball { number: 1, color: :red, cargo })
   before = copy world
@@ -128,7 +128,7 @@ test "a block that two balls share is noticed" {
   sim.allow_panics(1)
   x = each(0, 1, 3, 5)
   expect tasks.isolated(() => {
-    var world = World.new(8, 8, 2)
+    var world = World.new(TableSize(8, 8), 2)
     world.place(2, 2, Ball { number: 1, color: :red })
     world.cells[world.cell_at(x, 2)] = 0
     _ = world.step(:forward)
@@ -148,7 +148,7 @@ test "a draft of any world's balls and free blocks builds that world again" (
   }
 
   capacity = world.heap.capacity()
-  var draft = Draft(width, height, world.time, capacity)
+  var draft = Draft(TableSize(width, height), world.time, capacity)
   for block in reverse 0..capacity {
     if world.seat(u32(block)) is some(seat) { draft.add_ball(seat) }
   }
@@ -163,7 +163,7 @@ fn red_seat(block: Address, x: Int, number: Number, passenger: Number? = none) -
 }
 
 test "a draft takes no block, cell or number twice, and knows which block is left" {
-  var draft = Draft(4, 4, 0, 3)
+  var draft = Draft(TableSize(4, 4), 0, 3)
   draft.add_ball(red_seat(0, 0, 5, passenger: 7))
   draft.add_free(2)
   expect draft.add_free(0) fails :block(0)

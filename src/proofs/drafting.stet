@@ -3,9 +3,10 @@ part of world
 
 spec fn Seat.cell(self, width: Side) -> Cell { u32.wrap((@y + 1) * (width + 2) + @x + 1) }
 
-proof fn seat_has_a_cell(seat: Seat, width: Side, height: Side) {
-  require 0 <= seat.x < width, 0 <= seat.y < height
+proof fn seat_has_a_cell(seat: Seat, size: TableSize) {
+  require 0 <= seat.x < size.width, 0 <= seat.y < size.height
 
+  spec (width, height) = (size.width, size.height)
   spec cell = seat.cell(width)
   claim cell == (seat.y + 1) * (width + 2) + seat.x + 1 and cell < (width + 2) * (height + 2)
   claim cell % (width + 2) == seat.x + 1 and cell / (width + 2) == seat.y + 1
@@ -14,7 +15,7 @@ proof fn seat_has_a_cell(seat: Seat, width: Side, height: Side) {
 
 // The first `done` balls are in their blocks and cells, and the other cells are empty.
 spec fn Draft.is_built_up_to(self, done: Int, cells: [Address], heap: Heap) -> Bool {
-  cells.size == (@width + 2) * (@height + 2) + strip_cells
+  cells.size == (@size.width + 2) * (@size.height + 2) + strip_cells
     and heap.capacity() == @capacity
     and heap.free_list() == @free.reversed()
     and (every block: Address {
@@ -22,12 +23,12 @@ spec fn Draft.is_built_up_to(self, done: Int, cells: [Address], heap: Heap) -> B
     })
     and (every i, seat in @seats {
       if i < done {
-        cells.get(seat.cell(@width)) == seat.block
-          and heap.block(seat.block) == pack(seat.cell(@width), seat.ball)
+        cells.get(seat.cell(@size.width)) == seat.block
+          and heap.block(seat.block) == pack(seat.cell(@size.width), seat.ball)
       }
     })
     and every cell, block in cells {
-      block == null or any i, seat in @seats { i < done and seat.cell(@width) == cell }
+      block == null or any i, seat in @seats { i < done and seat.cell(@size.width) == cell }
     }
 }
 
