@@ -1,6 +1,7 @@
 // The cue ball: one more ball, which is put on a table before its run begins.
 import ./ball { Ball, max_number }
 import ./limits { max_side }
+import ./table_size { TableSize }
 import ./world { World }
 
 // No racked ball has a number this high.
@@ -25,12 +26,12 @@ pub Spot is FromText {
 
 fn coordinate_in(word: Str) -> Coordinate? { Coordinate.of(try word.parse_digits(10)) }
 
-pub type Foul = off_table(width: Int, height: Int) | cell_taken | number_taken | heap_full
+pub type Foul = off_table(TableSize) | cell_taken | number_taken | heap_full
 
 Foul is Shown {
   fn text(self) -> LogLine {
     match self {
-      :off_table(width, height) =>
+      :off_table(TableSize { width, height }) =>
         "--cue is off the table, whose columns are 0 to {width - 1} and rows 0 to {height - 1}"
       :cell_taken => "--cue names a cell that already has a ball"
       :number_taken => "--cue needs the number {cue_ball.number}, but a ball already has it"
@@ -44,8 +45,8 @@ pub fn place(edit world: World, spot: Spot) fails Foul {
   // `max_number`, a slip there would change them too, and still be proved.
   spec before = old world
   claim succeeds
-    == (spot.x < before.width
-      and spot.y < before.height
+    == (spot.x < before.size.width
+      and spot.y < before.size.height
       and before.ball_at(spot.x, spot.y) is none
       and not before.uses_number(16_777_215)
       and not before.heap.free_list().is_empty())
@@ -57,8 +58,8 @@ pub fn place(edit world: World, spot: Spot) fails Foul {
   claim if fails { identical(world, before) }
 
   // No ball on the table is knocked off or moved, and no number comes to be used twice.
-  claim every x in 0..before.width {
-    every y in 0..before.height {
+  claim every x in 0..before.size.width {
+    every y in 0..before.size.height {
       if before.ball_at(x, y) is some(ball) {
         world.ball_at(x, y) == ball and world.block_at(x, y) == before.block_at(x, y)
       }
@@ -69,7 +70,7 @@ pub fn place(edit world: World, spot: Spot) fails Foul {
   claim never panics
 
   Spot { x, y } = spot
-  if x >= world.width or y >= world.height { fail Foul.off_table(world.width, world.height) }
+  if x >= world.size.width or y >= world.size.height { fail Foul.off_table(world.size) }
   if world.ball_at(x, y) is not none { fail Foul.cell_taken }
 
   // A loaded table may have an earlier cue ball, and a snapshot with both wouldn't load.

@@ -15,8 +15,8 @@ test "the cue ball takes the block on top of the free list" {
 
 test "a cue ball that's refused changes nothing" {
   (balls, x, y, foul) = each(
-    ("free 0-5\n", 6, 0, Foul.off_table(6, 4)),
-    ("free 0-5\n", 0, 4, Foul.off_table(6, 4)),
+    ("free 0-5\n", 6, 0, Foul.off_table(TableSize(6, 4))),
+    ("free 0-5\n", 0, 4, Foul.off_table(TableSize(6, 4))),
     ("ball 0 1 2 7 blue\nfree 1-5\n", 1, 2, Foul.cell_taken),
     ("ball 0 1 2 16777215 red\nfree 1-5\n", 0, 0, Foul.number_taken),
     ("ball 5 1 2 16777215 blue\nfree 0-4\n", 0, 0, Foul.number_taken),

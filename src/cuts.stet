@@ -2,17 +2,17 @@
 //
 // Cells are numbered row by row, and include a border for the cushions. Squares are numbered in
 // reading order.
-import ./limits { Side }
 import ./rules { Flip, both_ways, left_right, top_bottom }
+import ./table_size { TableSize }
 
 // The column and row where the first square begins.
 pub type Offset = Int where 0 <= it <= 1
 
-pub data Cuts { width: Side, height: Side, offset: Offset }
+pub data Cuts { size: TableSize, offset: Offset }
 
-pub inline fn Cuts.stride(self) -> Int { @width + 2 }
-pub inline fn Cuts.columns(self) -> Int { (@width - @offset) / 2 + 1 }
-pub inline fn Cuts.rows(self) -> Int { (@height - @offset) / 2 + 1 }
+pub inline fn Cuts.stride(self) -> Int { @size.width + 2 }
+pub inline fn Cuts.columns(self) -> Int { (@size.width - @offset) / 2 + 1 }
+pub inline fn Cuts.rows(self) -> Int { (@size.height - @offset) / 2 + 1 }
 
 pub inline fn Cuts.count(self) -> Size {
   claim 0 < result <= 1 << 30
@@ -29,8 +29,8 @@ pub fn Cuts.site(self, index: Int) -> Site {
 
   x = @offset + 2 * (index % @columns())
   y = @offset + 2 * (index / @columns())
-  across = if 0 < x < @width { left_right } else { 0 }
-  down = if 0 < y < @height { top_bottom } else { 0 }
+  across = if 0 < x < @size.width { left_right } else { 0 }
+  down = if 0 < y < @size.height { top_bottom } else { 0 }
   Site { first: y * @stride() + x, room: across | down }
 }
 
@@ -54,17 +54,17 @@ pub spec fn is_in_square(cell: Int, first: Int, stride: Int) -> Bool {
 }
 
 // True of the cells inside the cushions.
-pub spec fn is_on_table(cell: Int, width: Side, height: Side) -> Bool {
+pub spec fn is_on_table(cell: Int, size: TableSize) -> Bool {
   opaque
-  1 <= cell % (width + 2) <= width and 1 <= cell / (width + 2) <= height
+  1 <= cell % (size.width + 2) <= size.width and 1 <= cell / (size.width + 2) <= size.height
 }
 
 // A square is within the border, and no flip that it allows can take a ball off the table.
-pub spec fn Site.fits(self, width: Side, height: Side) -> Bool {
-  below = @first + width + 2
-  (a, b) = (is_on_table(@first, width, height), is_on_table(@first + 1, width, height))
-  (c, d) = (is_on_table(below, width, height), is_on_table(below + 1, width, height))
-  below + 1 < (width + 2) * (height + 2)
+pub spec fn Site.fits(self, size: TableSize) -> Bool {
+  below = @first + size.width + 2
+  (a, b) = (is_on_table(@first, size), is_on_table(@first + 1, size))
+  (c, d) = (is_on_table(below, size), is_on_table(below + 1, size))
+  below + 1 < (size.width + 2) * (size.height + 2)
     and (@room != left_right or (a == b and c == d))
     and (@room != top_bottom or (a == c and b == d))
     and (@room != both_ways or (a and b and c and d))
@@ -72,7 +72,7 @@ pub spec fn Site.fits(self, width: Side, height: Side) -> Bool {
 
 pub proof fn every_square_fits(cuts: Cuts, index: Int) {
   require 0 <= index < cuts.count()
-  claim cuts.site(index).fits(cuts.width, cuts.height)
+  claim cuts.site(index).fits(cuts.size)
 
   (x, y) = cuts.corner(index)
   has_position(cuts, x, y + 1)
@@ -90,7 +90,7 @@ pub proof fn squares_are_apart(cuts: Cuts, one: Int, other: Int) {
 }
 
 pub proof fn squares_cover_the_table(cuts: Cuts, cell: Int) {
-  require is_on_table(cell, cuts.width, cuts.height)
+  require is_on_table(cell, cuts.size)
   claim 0 <= cuts.square_of(cell) < cuts.count()
   claim is_in_square(cell, cuts.site(cuts.square_of(cell)).first, cuts.stride())
 }
@@ -103,7 +103,8 @@ pub proof fn site_is_at(cuts: Cuts, column: Int, row: Int) {
   spec y = cuts.offset + 2 * row
   claim 0 <= index < cuts.count()
   claim cuts.site(index).first == y * cuts.stride() + x
-  claim (cuts.site(index).room == both_ways) == (0 < x < cuts.width and 0 < y < cuts.height)
+  claim (cuts.site(index).room == both_ways)
+    == (0 < x < cuts.size.width and 0 < y < cuts.size.height)
 }
 
 pub spec fn Cuts.square_of(self, cell: Int) -> Int {
@@ -113,23 +114,22 @@ pub spec fn Cuts.square_of(self, cell: Int) -> Int {
 
 spec fn Cuts.corner(self, index: Int) -> (Int, Int) {
   require 0 <= index < @count()
-  claim 0 <= result.0 <= @width and 0 <= result.1 <= @height
+  claim 0 <= result.0 <= @size.width and 0 <= result.1 <= @size.height
 
   (@offset + 2 * (index % @columns()), @offset + 2 * (index / @columns()))
 }
 
 proof fn has_position(cuts: Cuts, x: Int, y: Int) {
-  require 0 <= x < cuts.stride(), 0 <= y < cuts.height + 2
+  require 0 <= x < cuts.stride(), 0 <= y < cuts.size.height + 2
 
   spec cell = y * cuts.stride() + x
   claim cell % cuts.stride() == x and cell / cuts.stride() == y
-  claim cell < (cuts.width + 2) * (cuts.height + 2)
-  claim is_on_table(cell, cuts.width, cuts.height)
-    == (1 <= x <= cuts.width and 1 <= y <= cuts.height)
+  claim cell < (cuts.size.width + 2) * (cuts.size.height + 2)
+  claim is_on_table(cell, cuts.size) == (1 <= x <= cuts.size.width and 1 <= y <= cuts.size.height)
 }
 
 test "squares are numbered in reading order, and have no room at a cushion" {
-  cuts = Cuts { width: 4, height: 3, offset: 0 }
+  cuts = Cuts { size: TableSize(4, 3), offset: 0 }
   expect List
       .filled_by(cuts.count(), index => cuts.site(index))
       .map(site => (site.first, site.room))

@@ -115,13 +115,12 @@ pub fn Draft.build(self) -> World {
     cells[cell] = seat.block
   }
 
-  World { width: @size.width, height: @size.height, heap, time: @time, cells }
+  World { size: @size, heap, time: @time, cells }
 }
 
 // True if the world has this size, step and free list, and each of these balls in its block.
 pub spec fn Draft.describes(self, world: World) -> Bool {
-  world.width == @size.width
-    and world.height == @size.height
+  world.size == @size
     and world.time == @time
     and world.heap.capacity() == @capacity
     and world.heap.free_list() == @free.reversed()

@@ -181,8 +181,12 @@ inline fn World.survey(self, cuts: Cuts, column: Int, row: Int) -> Strip {
     first,
     top,
     bottom,
-    occupied: (top | top >> 1 | bottom | bottom >> 1) & squares_before(@width + 1 - x),
-    open: if 0 < y < @height { squares_before(@width - x) & ~u64(Int(x == 0)) } else { 0 },
+    occupied: (top | top >> 1 | bottom | bottom >> 1) & squares_before(@size.width + 1 - x),
+    open: if 0 < y < @size.height {
+      squares_before(@size.width - x) & ~u64(Int(x == 0))
+    } else {
+      0
+    },
     cuts: proof_only(cuts),
     found: proof_only(@layout(cuts)),
   }
@@ -259,7 +263,7 @@ SetBits is Iterator {
 inline fn World.roll_alone(edit self, first: Size, corner: Int, direction: Direction) -> Bool {
   spec site = Site { first, room: both_ways }
   spec patch = (old self).patch(site)
-  proved require site.fits(@width, @height), 0 <= corner < 4, shows(u64(1) << corner, patch)
+  proved require site.fits(@size), 0 <= corner < 4, shows(u64(1) << corner, patch)
   claim if result { @has_rolled(site, direction, old self) } else { identical(self, old self) }
   claim never panics
 
@@ -287,7 +291,7 @@ inline fn World.roll_alone(edit self, first: Size, corner: Int, direction: Direc
 inline fn World.roll_crowd(edit self, first: Size, corners: u64, direction: Direction) -> Bool {
   spec site = Site { first, room: both_ways }
   spec patch = (old self).patch(site)
-  proved require site.fits(@width, @height), shows(corners, patch), corners.count_ones() >= 2
+  proved require site.fits(@size), shows(corners, patch), corners.count_ones() >= 2
   claim if result { @has_rolled(site, direction, old self) } else { identical(self, old self) }
   claim never panics
 
@@ -364,7 +368,7 @@ inline fn World.crowd_flip(
 ) -> Flip? {
   spec site = Site { first, room: both_ways }
   spec patch = @patch(site)
-  proved require site.fits(@width, @height), shows(corners, patch), corners.count_ones() >= 2
+  proved require site.fits(@size), shows(corners, patch), corners.count_ones() >= 2
   claim if result is some(flip) {
     patch.square.is_calm(direction) and flip == patch.square.flip()
   }

@@ -3,12 +3,12 @@ part of world
 
 // The block of the ball at this spot, or null.
 pub spec fn World.block_at(self, x: Int, y: Int) -> Address {
-  if 0 <= x < @width and 0 <= y < @height { @cells[@cell_at(x, y)] } else { null }
+  if 0 <= x < @size.width and 0 <= y < @size.height { @cells[@cell_at(x, y)] } else { null }
 }
 
 // Every ball has a block that the allocator knows to be in use, and no other ball has that block.
 pub proof fn no_block_is_shared(world: World, x: Int, y: Int, other_x: Int, other_y: Int) {
-  require 0 <= x < world.width, 0 <= y < world.height, world.ball_at(x, y) is not none
+  require 0 <= x < world.size.width, 0 <= y < world.size.height, world.ball_at(x, y) is not none
   claim world.heap.is_in_use(world.block_at(x, y))
   claim world.block_at(other_x, other_y) != world.block_at(x, y) or (other_x == x and other_y == y)
 }
@@ -138,7 +138,7 @@ pub fn opposite_step_undoes_step(edit world: World, direction: Direction) {
 // A world has nowhere to keep a history. Given the table's size and the number of the step, the
 // heap's bytes decide all of it, however it got there.
 pub proof fn world_has_no_history(a: World, b: World) {
-  require a.width == b.width, a.height == b.height, a.time == b.time
+  require a.size == b.size, a.time == b.time
   require a.heap.bytes() == b.heap.bytes()
   claim identical(a, b)
 

@@ -106,8 +106,8 @@ test "a wrong snapshot of the largest table is refused without making room for i
   })
 }
 
-fn state(world: World) -> (Int, Int, Int, List<u8>) {
-  (world.width, world.height, world.time, world.heap.bytes())
+fn state(world: World) -> (TableSize, Int, List<u8>) {
+  (world.size, world.time, world.heap.bytes())
 }
 
 test "a printed snapshot loads as the same table, and runs back to the start" (

@@ -38,17 +38,17 @@ fn caption(text: Str, screen: Screen) -> Text {
 fn draw_table(world: World, screen: Screen) -> Text {
   if screen.columns <= 2 { return "" }  // The cushions alone would fill it.
 
-  across = world.width.ceil_div(screen.columns - 2)
-  down = world.height.ceil_div(max(screen.rows - heap_rows - other_rows, 1))
-  cushion = "─".repeat(world.width.ceil_div(across))
+  across = world.size.width.ceil_div(screen.columns - 2)
+  down = world.size.height.ceil_div(max(screen.rows - heap_rows - other_rows, 1))
+  cushion = "─".repeat(world.size.width.ceil_div(across))
 
   var text = "┌{cushion}┐\n"
-  for top in 0..world.height by down {
+  for top in 0..world.size.height by down {
     text.add("│")
-    for left in 0..world.width by across {
+    for left in 0..world.size.width by across {
       var patch = Patch {}
-      for y in top..min(top + down, world.height) {
-        for x in left..min(left + across, world.width) { patch.add(world.ball_at(x, y)) }
+      for y in top..min(top + down, world.size.height) {
+        for x in left..min(left + across, world.size.width) { patch.add(world.ball_at(x, y)) }
       }
 
       text.add(patch.draw(empty: " ", is_shrunk: across * down > 1, screen.has_color))

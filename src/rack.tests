@@ -1,6 +1,8 @@
 fn outline(world: World) -> List<Text> {
-  List.filled_by(world.height, y => {
-    List.filled_by(world.width, x => if world.ball_at(x, y) is none { "." } else { "o" }).join("")
+  List.filled_by(world.size.height, y => {
+    List
+      .filled_by(world.size.width, x => if world.ball_at(x, y) is none { "." } else { "o" })
+      .join("")
   })
 }
 
@@ -15,8 +17,8 @@ test "every ball is racked, with numbers of its own" {
   balls = each(1, 2, 4, 5, 100, 101, 999)
   world = set_up(Plan { balls, seed: 1 })
   var racked = 0, numbers = Set<u32>()
-  for y in 0..world.height {
-    for x in 0..world.width {
+  for y in 0..world.size.height {
+    for x in 0..world.size.width {
       ball = world.ball_at(x, y) else continue
       racked += 1
       expect numbers.add(ball.number)

@@ -13,7 +13,7 @@ data Run { first: Address, last: Address }
 
 pub fn text_of(world: World) -> Text {
   capacity = world.heap.capacity()
-  var text = "table {world.width} {world.height}\nstep {world.time}\nblocks {capacity}\n"
+  var text = "table {world.size.width} {world.size.height}\nstep {world.time}\nblocks {capacity}\n"
   for block in 0..capacity {
     if world.seat(Address(block)) is some(seat) { add_ball_line(edit text, seat) }
   }

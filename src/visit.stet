@@ -26,7 +26,7 @@ fn World.visit(edit self, cuts: Cuts, index: Int, direction: Direction) -> Event
 inline fn World.step_square(edit self, site: Site, direction: Direction) -> Event fails Full {
   spec patch = (old self).patch(site)
   spec free = (old self).heap.free_list()
-  proved require site.fits(@width, @height)
+  proved require site.fits(@size)
   claim succeeds == patch.has_room(direction, free)
   claim if fails { identical(self, old self) }
   claim if succeeds {

@@ -41,24 +41,17 @@ pub data Seat { block: Address, x: Int, y: Int, ball: Ball }
 // padding follows, so that `glide` can always read a whole one. It's unique so that nobody can save
 // a copy to go back to.
 pub unique type World {
-  pub readonly width: Side,
-  pub readonly height: Side,
+  pub readonly size: TableSize,
   pub readonly heap: Heap,
   pub readonly time: Int,
   cells: List<Address>,
 }
-  claim @cells.size == (@width + 2) * (@height + 2) + strip_cells
+  claim @cells.size == (@size.width + 2) * (@size.height + 2) + strip_cells
   // Balls and the blocks in use are paired off. guarantees.stet says what follows from that.
-  claim is_seated(@cells, @heap, @width, @height)
+  claim is_seated(@cells, @heap, @size)
 
 pub fn World.new(size: TableSize, capacity: Capacity) -> World {
-  World {
-    width: size.width,
-    height: size.height,
-    heap: Heap.new(capacity),
-    time: 0,
-    cells: empty_cells(size),
-  }
+  World { size, heap: Heap.new(capacity), time: 0, cells: empty_cells(size) }
 }
 
 fn empty_cells(size: TableSize) -> List<Address> {
@@ -69,18 +62,18 @@ fn empty_cells(size: TableSize) -> List<Address> {
   List.filled((size.width + 2) * (size.height + 2) + strip_cells, null)
 }
 
-inline fn World.stride(self) -> Int { @width + 2 }
+inline fn World.stride(self) -> Int { @size.width + 2 }
 
 fn World.cell_at(self, x: Int, y: Int) -> Cell {
-  require 0 <= x < @width, 0 <= y < @height
+  require 0 <= x < @size.width, 0 <= y < @size.height
 
-  cell_number(x, y, @width)
+  cell_number(x, y, @size.width)
 }
 
 inline fn cell_number(x: Int, y: Int, width: Side) -> Cell { Cell((y + 1) * (width + 2) + x + 1) }
 
 pub fn World.ball_at(self, x: Int, y: Int) -> Ball? {
-  require 0 <= x < @width, 0 <= y < @height
+  require 0 <= x < @size.width, 0 <= y < @size.height
   claim never panics
 
   @ball_in(@cell_at(x, y))
@@ -199,7 +192,7 @@ pub spec fn World.follows(self, before: World, direction: Direction) -> Bool {
 // A step backward has the same cuts as the step forward that it undoes.
 fn World.next_cuts(self, direction: Direction) -> Cuts {
   offset = (@time & 1) ^ Int(direction == :backward)
-  Cuts { width: @width, height: @height, offset }
+  Cuts { size: @size, offset }
 }
 
 // Undoes part of a step, by running its squares the other way and in the opposite order.

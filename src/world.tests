@@ -148,7 +148,7 @@ test "a draft of any world's balls and free blocks builds that world again" (
   }
 
   capacity = world.heap.capacity()
-  var draft = Draft(TableSize(width, height), world.time, capacity)
+  var draft = Draft(world.size, world.time, capacity)
   for block in reverse 0..capacity {
     if world.seat(u32(block)) is some(seat) { draft.add_ball(seat) }
   }

@@ -10,7 +10,7 @@ proof fn seat_has_a_cell(seat: Seat, size: TableSize) {
   spec cell = seat.cell(width)
   claim cell == (seat.y + 1) * (width + 2) + seat.x + 1 and cell < (width + 2) * (height + 2)
   claim cell % (width + 2) == seat.x + 1 and cell / (width + 2) == seat.y + 1
-  claim is_on_table(cell, width, height)
+  claim is_on_table(cell, size)
 }
 
 // The first `done` balls are in their blocks and cells, and the other cells are empty.
@@ -47,10 +47,10 @@ proof fn describes_one_world(draft: Draft, a: World, b: World) {
 }
 
 proof fn seat_decides_block(a: World, b: World, block: Address) {
-  require a.width == b.width, a.seat(block) == b.seat(block)
+  require a.size == b.size, a.seat(block) == b.seat(block)
   claim a.heap.block(block) == b.heap.block(block)
 
-  unfold is_seated(a.cells, a.heap, a.width, a.height)
-  unfold is_seated(b.cells, b.heap, b.width, b.height)
+  unfold is_seated(a.cells, a.heap, a.size)
+  unfold is_seated(b.cells, b.heap, b.size)
   if a.heap.block(block) is some(contents) { unpacking_loses_nothing(contents) }
 }

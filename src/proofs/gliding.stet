@@ -224,7 +224,7 @@ proof fn square_is_waiting(
   spec site = strip.cuts.site(index)
   claim 0 <= index < strip.cuts.count() and bit == strip.bit(index) and strip.has(index)
   claim site.first == strip.first + bit and site.room == both_ways
-  claim site.fits(world.width, world.height)
+  claim site.fits(world.size)
   claim strip.corners(bit) != 0 and shows(strip.corners(bit), world.patch(site))
 
   unfold world.is_gliding(strip, direction, waiting)

@@ -5,10 +5,10 @@
 part of world
 
 // Balls and the blocks in use are paired off: each names the other.
-spec fn is_seated(cells: [Address], heap: Heap, width: Side, height: Side) -> Bool {
+spec fn is_seated(cells: [Address], heap: Heap, size: TableSize) -> Bool {
   opaque
   (every cell, address in cells {
-    address == null or (is_on_table(cell, width, height) and names(heap.block(address), cell))
+    address == null or (is_on_table(cell, size) and names(heap.block(address), cell))
   })
     and every address: Address {
       if heap.block(address) is some(contents) { cells.get(cell_of(contents)) == address }
@@ -47,12 +47,10 @@ spec fn patch_of(cells: [Address], heap: Heap, stride: Int, site: Site) -> Patch
 
 spec fn World.patch(self, site: Site) -> Patch {
   opaque
-  patch_of(@cells, @heap, @width + 2, site)
+  patch_of(@cells, @heap, @size.width + 2, site)
 }
 
-spec fn World.is_cut_by(self, cuts: Cuts) -> Bool {
-  cuts.width == @width and cuts.height == @height
-}
+spec fn World.is_cut_by(self, cuts: Cuts) -> Bool { cuts.size == @size }
 
 // The world as a sweep sees it.
 spec fn World.layout(self, cuts: Cuts) -> Layout {
@@ -67,7 +65,7 @@ spec fn World.layout(self, cuts: Cuts) -> Layout {
 proof fn layout_has_square(world: World, cuts: Cuts, index: Int) {
   require world.is_cut_by(cuts), 0 <= index < cuts.count()
   claim world.layout(cuts).patches[index] == world.patch(cuts.site(index))
-  claim cuts.site(index).fits(world.width, world.height)
+  claim cuts.site(index).fits(world.size)
 
   every_square_fits(cuts, index)
 }
@@ -93,7 +91,7 @@ proof fn layout_is_everything(a: World, b: World, cuts: Cuts) {
     cell_is_in_layout(a, b, cuts, cell)
   }
 
-  unfold is_seated(b.cells, b.heap, b.width, b.height)
+  unfold is_seated(b.cells, b.heap, b.size)
 
   // Every block in use is some cell's, so only the free list is left, and the layout has that.
   heap.is_only_its_blocks(a.heap, b.heap)
@@ -107,9 +105,9 @@ proof fn cell_is_in_layout(a: World, b: World, cuts: Cuts, cell: Int) {
   claim a.cells[cell] == b.cells[cell]
     and a.heap.block(a.cells[cell]) == b.heap.block(a.cells[cell])
 
-  unfold is_seated(a.cells, a.heap, a.width, a.height)
-  unfold is_seated(b.cells, b.heap, b.width, b.height)
-  if is_on_table(cell, a.width, a.height) {
+  unfold is_seated(a.cells, a.heap, a.size)
+  unfold is_seated(b.cells, b.heap, b.size)
+  if is_on_table(cell, a.size) {
     squares_cover_the_table(cuts, cell)
     layout_has_square(a, cuts, cuts.square_of(cell))
     layout_has_square(b, cuts, cuts.square_of(cell))
@@ -137,16 +135,13 @@ proof fn one_square_changed(before: World, after: World, cuts: Cuts, index: Int)
 }
 
 proof fn far_square_is_unchanged(before: World, after: World, changed: Site, far: Site) {
-  require after.differs_only_in(changed, before), far.is_apart_from(changed, before.width + 2)
+  require after.differs_only_in(changed, before), far.is_apart_from(changed, before.size.width + 2)
   claim after.patch(far) == before.patch(far)
 }
 
 // The two worlds differ at most in where their balls are, and in their free lists.
 spec fn World.is_like(self, other: World) -> Bool {
-  @width == other.width
-    and @height == other.height
-    and @time == other.time
-    and @heap.capacity() == other.heap.capacity()
+  @size == other.size and @time == other.time and @heap.capacity() == other.heap.capacity()
 }
 
 // Every ball outside this square is as it was, and in the same block.
@@ -157,26 +152,26 @@ spec fn World.differs_only_in(self, site: Site, before: World) -> Bool {
 spec fn is_same_outside(site: Site, before: World, cells: [Address], heap: Heap) -> Bool {
   opaque
   cells.size == before.cells.size and every cell, address in cells {
-    is_in_square(cell, site.first, before.width + 2)
+    is_in_square(cell, site.first, before.size.width + 2)
       or (address == before.cells[cell] and heap.block(address) == before.heap.block(address))
   }
 }
 
 // What a seated world's cells hold, for one square.
 proof fn square_is_seated(world: World, site: Site) {
-  require site.fits(world.width, world.height)
+  require site.fits(world.size)
 
   spec patch = world.patch(site)
-  claim patch == patch_of(world.cells, world.heap, world.width + 2, site)
+  claim patch == patch_of(world.cells, world.heap, world.size.width + 2, site)
   claim patch.is_whole() and are_distinct(patch.blocks)
   claim every k in 0..4 {
-    cell = cell_at_corner(site.first, world.width + 2, k)
+    cell = cell_at_corner(site.first, world.size.width + 2, k)
     world.cells.get(cell) == patch.blocks[k]
       and (patch.blocks[k] == null or holds_ball(world.heap, patch, k, cell))
-      and (patch.blocks[k] == null or is_on_table(cell, world.width, world.height))
+      and (patch.blocks[k] == null or is_on_table(cell, world.size))
   }
 
-  unfold is_seated(world.cells, world.heap, world.width, world.height)
+  unfold is_seated(world.cells, world.heap, world.size)
 }
 
 spec fn holds_ball(heap: Heap, patch: Patch, k: Int, cell: Int) -> Bool {
@@ -190,7 +185,7 @@ spec fn holds_ball(heap: Heap, patch: Patch, k: Int, cell: Int) -> Bool {
 // True if only one square's balls were replaced, using its own blocks or free ones, and the blocks
 // that were left over were freed.
 spec fn is_reseated(before: World, cells: [Address], heap: Heap, site: Site, next: Patch) -> Bool {
-  (stride, held) = (before.width + 2, before.patch(site).blocks)
+  (stride, held) = (before.size.width + 2, before.patch(site).blocks)
   next.is_whole()
     and next.square.room == site.room
     and cells.size == before.cells.size
@@ -202,7 +197,7 @@ spec fn is_reseated(before: World, cells: [Address], heap: Heap, site: Site, nex
       cells.get(cell) == address
         and if address != null {
           holds_ball(heap, next, k, cell)
-            and is_on_table(cell, before.width, before.height)
+            and is_on_table(cell, before.size)
             and (is_among(address, held) or before.heap.block(address) is none)
         }
     })
@@ -214,14 +209,14 @@ spec fn is_reseated(before: World, cells: [Address], heap: Heap, site: Site, nex
 
 // Such a change keeps a world seated.
 proof fn reseat(before: World, cells: [Address], heap: Heap, site: Site, next: Patch) {
-  require site.fits(before.width, before.height), is_reseated(before, cells, heap, site, next)
-  claim is_seated(cells, heap, before.width, before.height)
-  claim patch_of(cells, heap, before.width + 2, site) == next
+  require site.fits(before.size), is_reseated(before, cells, heap, site, next)
+  claim is_seated(cells, heap, before.size)
+  claim patch_of(cells, heap, before.size.width + 2, site) == next
   claim is_same_outside(site, before, cells, heap)
 
   square_is_seated(before, site)
-  unfold is_seated(before.cells, before.heap, before.width, before.height)
-  unfold is_seated(cells, heap, before.width, before.height)
+  unfold is_seated(before.cells, before.heap, before.size)
+  unfold is_seated(cells, heap, before.size)
   unfold is_same_outside(site, before, cells, heap)
 }
 
@@ -247,10 +242,10 @@ spec fn differs_only_among(blocks: [Address; 4], heap: Heap, before: Heap) -> Bo
 
 // No ball goes through a cushion.
 proof fn stays_on_table(world: World, site: Site, direction: Direction) {
-  require site.fits(world.width, world.height)
+  require site.fits(world.size)
   claim every k in 0..4 {
     not world.patch(site).move(direction).is_filled[k]
-      or is_on_table(cell_at_corner(site.first, world.width + 2, k), world.width, world.height)
+      or is_on_table(cell_at_corner(site.first, world.size.width + 2, k), world.size)
   }
 
   patch = world.patch(site)
