@@ -5,8 +5,9 @@ import ./display { Display, Frames }
 import ./limits { BallCount, BlockCount, Side, Step }
 import ./loader { Mistake }
 import ./rack { Plan }
+import ./report { Report }
 import ./snapshot
-import ./trip { Report }
+import ./trip
 import ./world { World }
 
 type StepCount = Int where it >= 0
