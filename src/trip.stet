@@ -3,6 +3,7 @@ part proofs/retracing
 
 import ./heap { Heap }
 import ./report { Report }
+import ./route { Route, leads_to, route_leads, step_leads_on }
 import ./rules { Direction }
 import ./world { Traffic, World, step_is_undone }
 
@@ -53,14 +54,15 @@ pub fn run<E>(edit world: World, steps: Int, watch: fn(World, Stage) fails E) ->
   start_step = world.time
   start = world.heap.bytes()  // This copy is only ever compared with.
   var taken = 0, total = Traffic {}
-  spec var path: List<World> = [world]
+  spec var way_out = Route { worlds: [world] }
   watch(world, :start)
   while taken < steps {
-    invariant is_path(path, old world, taken, world, :forward) and taken <= max(steps, 0)
+    invariant way_out.joins(old world, world, :forward)
+      and way_out.steps() == taken <= max(steps, 0)
     invariant World.step(_, :backward).calls.size == 0
 
     traffic = world.step(:forward) catch _ { break }
-    spec path = path + [world]
+    spec way_out = way_out.then(world)
     taken += 1
     total.splits += traffic.splits
     total.merges += traffic.merges
@@ -70,9 +72,10 @@ pub fn run<E>(edit world: World, steps: Int, watch: fn(World, Stage) fails E) ->
   changed_bytes = bytes_changed(world, start)
   watch(world, :turning)
   for left in reverse 0..taken {
-    invariant identical(world, path[left]) and World.step(_, :backward).calls.size == taken - left
+    invariant identical(world, way_out.worlds[left])
+    invariant World.step(_, :backward).calls.size == taken - left
 
-    proof step_is_undone(path[left], world, :forward)
+    proof step_is_undone(way_out.worlds[left], world, :forward)
     _ = world.step(:backward) catch _ {
       panic("the way back needs no more blocks than the way out")
     }
@@ -143,26 +146,6 @@ pub fn running_back_undoes_run(edit world: World, target: Int) {
   spec end = world
   _ = run_to(edit world, start_step, (_, _) => {})
   proof way_back_is_the_way_out(start, end, world, direction_to(target, from: start_step))
-}
-
-// The worlds that the way out passed through. Only the proof keeps them.
-spec fn is_path(path: [World], start: World, steps: Int, end: World, direction: Direction) -> Bool {
-  0 <= steps
-    and path.size == steps + 1
-    and identical(path[0], start)
-    and identical(path[steps], end)
-    and every i in 0..steps { path[i + 1].follows(path[i], direction) }
-}
-
-// True if whole steps in this direction, or none, lead from one world to the other.
-pub spec fn leads_to(start: World, end: World, direction: Direction) -> Bool {
-  any route: Route { route.joins(start, end, direction) }
-}
-
-spec data Route { worlds: List<World> }
-
-spec fn Route.joins(self, start: World, end: World, direction: Direction) -> Bool {
-  is_path(@worlds, start, @worlds.size - 1, end, direction)
 }
 
 fn bytes_changed(world: World, start: [u8]) -> Int {
