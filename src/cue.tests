@@ -1,7 +1,7 @@
 import ./helpers { NearStep, load_text }
+import ./one_way
 import ./rack { Plan }
 import ./snapshot
-import ./trip
 
 const heading = "table 6 4\nstep -7\nblocks 6\n"
 
@@ -56,7 +56,7 @@ test "a table gains only the cue ball, and can still be saved and run back" (
   y: Row,
 ) {
   var world = rack.set_up(Plan { balls, blocks: 40, width: 7, height: 5, seed })
-  _ = trip.run_to(edit world, start, (_, _) => {})
+  _ = one_way.run_to(edit world, start, (_, _) => {})
   (before, free) = (snapshot.text_of(world), world.heap.next_free(40))
   if world.ball_at(x, y) is not none {
     expect refusal(edit world, Spot { x, y }) == Foul.cell_taken
@@ -70,10 +70,10 @@ test "a table gains only the cue ball, and can still be saved and run back" (
   expect world.heap.next_free(40) == free[1..]
 
   // Wherever it has got to, and whether or not it has merged, it rules out a second one.
-  _ = trip.run_to(edit world, end, (_, _) => {})
+  _ = one_way.run_to(edit world, end, (_, _) => {})
   var loaded = load_text(snapshot.text_of(world))
   expect refusal(edit loaded, Spot { x, y })
     == if loaded.ball_at(x, y) is none { Foul.number_taken } else { Foul.cell_taken }
-  _ = trip.run_to(edit loaded, start, (_, _) => {})
+  _ = one_way.run_to(edit loaded, start, (_, _) => {})
   expect snapshot.text_of(loaded) == after
 }

@@ -3,7 +3,7 @@ import io
 import tasks
 import terminal
 import ./picture { Screen }
-import ./trip { Stage }
+import ./stage { Stage }
 import ./world { World }
 
 // Which moments of a run are drawn. The landmarks are the start, the turning point and the end.

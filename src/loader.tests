@@ -1,7 +1,7 @@
 import tasks
 import ./helpers { Few, NearStep, little_memory, load_text }
+import ./one_way
 import ./rack { Plan }
-import ./trip
 import ./snapshot
 
 fn refusal(text: Str) -> Text? {
@@ -118,10 +118,10 @@ test "a printed snapshot loads as the same table, and runs back to the start" (
 ) {
   plan = Plan { balls, blocks: balls + spare - 1, width: 16, height: 9, seed }
   var world = rack.set_up(plan)
-  _ = trip.run_to(edit world, target, (_, _) => {})
+  _ = one_way.run_to(edit world, target, (_, _) => {})
 
   var loaded = load_text(snapshot.text_of(world))
   expect state(loaded) == state(world)
-  expect trip.run_to(edit loaded, 0, (_, _) => {}) is none
+  expect one_way.run_to(edit loaded, 0, (_, _) => {}) is none
   expect state(loaded) == state(rack.set_up(plan))
 }

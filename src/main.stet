@@ -4,6 +4,7 @@ import ./cue { Foul, Spot }
 import ./display { Display, Frames }
 import ./limits { BallCount, BlockCount, Side, Step }
 import ./loader { Mistake }
+import ./one_way
 import ./rack { Plan }
 import ./report { Report }
 import ./snapshot
@@ -177,9 +178,9 @@ fn make_trip(edit world: World, steps: Int, display: Display) -> Report {
 // Returns the exit code.
 fn go_one_way(edit world: World, target: Step, display: Display) -> u8 {
   // It exits with 0 just when it reached the step that was asked for.
-  claim before trip.run_to(_, step, _) { step == target }
+  claim before one_way.run_to(_, step, _) { step == target }
   claim if succeeds {
-    last trip.run_to returned missed and result == if missed is none { 0 } else { 4 }
+    last one_way.run_to returned missed and result == if missed is none { 0 } else { 4 }
   }
 
   // It prints frames or else one snapshot, which is taken after the run.
@@ -194,9 +195,9 @@ fn go_one_way(edit world: World, target: Step, display: Display) -> u8 {
     print_snapshot.calls.size == 1 and print_snapshot returned _
   }
 
-  claim before print_snapshot(_) { trip.run_to returned _ }
+  claim before print_snapshot(_) { one_way.run_to returned _ }
 
-  not_reached = trip.run_to(edit world, target, (now, stage) => display.show(now, stage))
+  not_reached = one_way.run_to(edit world, target, (now, stage) => display.show(now, stage))
   if display.frames == :nothing { print_snapshot(world) }
   step = not_reached else return 0
   io.report(4, "backspin: the heap was too full for step {step}")

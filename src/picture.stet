@@ -1,6 +1,6 @@
 // Draws the table and the heap as text.
 import ./ball { Ball, Color, unpack }
-import ./trip { Stage }
+import ./stage { Stage }
 import ./world { World }
 
 // The room that a picture may take, with a line to spare for the cursor. Even so, the table always

@@ -1,13 +1,9 @@
-// The round trip, the check that ends it, and the run that only goes one way.
-part proofs/retracing
-
+// The round trip, and the check that ends it.
 import ./heap { Heap }
 import ./report { Report }
-import ./route { Route, leads_to, route_leads, step_leads_on }
-import ./rules { Direction }
+import ./route { Route }
+import ./stage { Stage }
 import ./world { Traffic, World, step_is_undone }
-
-pub type Stage = start | going | turning | returning | home
 
 // Runs forward for this many steps or until the heap is full, and then backward for as many. It
 // shows `watch` the world after each step, and at the start, the turn and the end.
@@ -93,59 +89,6 @@ pub fn run<E>(edit world: World, steps: Int, watch: fn(World, Stage) fails E) ->
     changed_bytes,
     wrong_bytes,
   }
-}
-
-// Runs forward or backward to this step. If the heap fills first, it stays at the last whole step,
-// and returns the first one that it didn't reach. It shows `watch` the world at the start and after
-// each step.
-pub fn run_to<E>(edit world: World, target: Int, watch: fn(World, Stage) fails E) -> Int? fails E {
-  spec way = direction_to(target, from: (old world).time)
-
-  // It only takes whole steps, toward the target and never past it.
-  claim leads_to(old world, world, way)
-  claim min((old world).time, target) <= world.time <= max((old world).time, target)
-
-  // It only stops short for a full heap.
-  claim if succeeds { (result is none) == (world.time == target) }
-  claim if succeeds and result is some(step) {
-    not world.can_step(way) and step == world.time + (target - world.time).sign()
-  }
-
-  direction = direction_to(target, from: world.time)
-  proof route_leads(Route { worlds: [world] }, world, world, direction)
-  watch(world, :start)
-  while world.time != target {
-    invariant leads_to(old world, world, direction)
-    invariant min((old world).time, target) <= world.time <= max((old world).time, target)
-
-    spec before = world
-    _ = world.step(direction) catch _ {
-      return world.time + if direction == :forward { 1 } else { -1 }
-    }
-
-    proof step_leads_on(old world, before, world, direction)
-    watch(world, if direction == :forward { :going } else { :returning })
-  }
-
-  none
-}
-
-fn direction_to(target: Int, from: Int) -> Direction {
-  if target < from { :backward } else { :forward }
-}
-
-// Running back to the step where a run began gives exactly that start, even if the heap filled on
-// the way out. Nothing calls this.
-pub fn running_back_undoes_run(edit world: World, target: Int) {
-  claim identical(world, old world)
-  claim never panics
-
-  spec start = world
-  start_step = world.time
-  _ = run_to(edit world, target, (_, _) => {})
-  spec end = world
-  _ = run_to(edit world, start_step, (_, _) => {})
-  proof way_back_is_the_way_out(start, end, world, direction_to(target, from: start_step))
 }
 
 fn bytes_changed(world: World, start: [u8]) -> Int {

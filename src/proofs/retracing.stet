@@ -1,5 +1,5 @@
 // Why a run back passes through the worlds of the run out. None of this is compiled.
-part of trip
+part of one_way
 
 proof fn way_back_is_the_way_out(start: World, end: World, home: World, out: Direction) {
   spec back = direction_to(start.time, from: end.time)
