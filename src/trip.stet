@@ -8,12 +8,18 @@ import ./world { Traffic, World, step_is_undone }
 // Runs forward for this many steps or until the heap is full, and then backward for as many. It
 // shows `watch` the world after each step, and at the start, the turn and the end.
 pub fn run<E>(edit world: World, steps: Int, watch: fn(World, Stage) fails E) -> Report fails E {
-  // The verdict is true of the heap that the caller is left with.
+  // It comes back, whether or not the heap filled.
+  claim if succeeds { identical(world, old world) and result.wrong_bytes == 0 }
+  claim World.step(_, :backward) never failed
+
+  // The verdict is true of the heap that the caller is left with. Today that follows from "It comes
+  // back". It's a rule of its own, which would still have to hold if a trip could fail to come
+  // back.
   claim if succeeds {
     (result.wrong_bytes == 0) == (world.heap.bytes() == (old world).heap.bytes())
   }
 
-  // The verdict comes from a comparison, although the next claim says how that will turn out.
+  // The verdict comes from a comparison. A 0 that nothing had checked would meet the claims above.
   claim if succeeds {
     bytes_changed.calls.size == 2
       and last bytes_changed returned count
@@ -29,10 +35,6 @@ pub fn run<E>(edit world: World, steps: Int, watch: fn(World, Stage) fails E) ->
   }
 
   claim if succeeds { result.start_step == (old world).time }
-
-  // It comes back, whether or not the heap filled.
-  claim if succeeds { identical(world, old world) and result.wrong_bytes == 0 }
-  claim World.step(_, :backward) never failed
 
   // The way back is made of as many steps backward.
   claim if succeeds { World.step(_, :backward).calls.size == result.steps }
