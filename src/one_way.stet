@@ -30,10 +30,7 @@ pub fn run_to<E>(edit world: World, target: Int, watch: fn(World, Stage) fails E
     invariant min((old world).time, target) <= world.time <= max((old world).time, target)
 
     spec before = world
-    _ = world.step(direction) catch _ {
-      return world.time + if direction == :forward { 1 } else { -1 }
-    }
-
+    _ = world.step(direction) catch _ { return world.time + direction.sign() }
     proof step_leads_on(old world, before, world, direction)
     watch(world, if direction == :forward { :going } else { :returning })
   }

@@ -41,6 +41,12 @@ pub fn Direction.opposite(self) -> Direction {
   if self == :forward { :backward } else { :forward }
 }
 
+// What a step in this direction adds to the number of the step. The claims on `World.step` and
+// `run_to` work that out for themselves, so that they check this.
+pub inline fn Direction.sign(self) -> Int {
+  if self == :forward { 1 } else { -1 }
+}
+
 pub inline fn Square.stepped(self, direction: Direction) -> Square {
   if direction == :forward { @forward() } else { @backward() }
 }

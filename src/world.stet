@@ -168,7 +168,7 @@ pub fn World.step(edit self, direction: Direction) -> Traffic fails Full uses no
   }
 
   proof sweep_is_done(@layout(cuts), start, direction)
-  @time += if direction == :forward { 1 } else { -1 }
+  @time += direction.sign()
   traffic
 }
 
