@@ -36,10 +36,10 @@ fn outcomes(direction: Direction) -> [Outcome; 256] {
   for ball in balls {
     open = Square { corners: [ball, none, none, none] }
     cornered = Square { ..open, room: 0 }
-    aged = cornered.stepped(direction).corners[0] else panic("a cornered ball stays put")
+    stepped = cornered.stepped(direction).corners[0] else panic("a cornered ball stays put")
     by_motion[motion_of(pack(0, ball))] = Outcome {
       flip: open.flip(),
-      motion: motion_of(pack(0, aged)),
+      motion: motion_of(pack(0, stepped)),
       splits: open.stepped(direction).corners.count(corner => corner is not none) == 2,
     }
   }
@@ -173,15 +173,16 @@ inline fn World.survey(self, cuts: Cuts, column: Int, row: Int) -> Strip {
   proof every_square_fits(cuts, index)
   (x, y) = (cuts.offset + 2 * column, cuts.offset + 2 * row)
   first = y * @stride() + x
-  top = occupancy(@cells, first)
-  bottom = occupancy(@cells, first + @stride())
+  top_row = occupancy(@cells, first)
+  bottom_row = occupancy(@cells, first + @stride())
   strip = Strip {
     index,
     size,
     first,
-    top,
-    bottom,
-    occupied: (top | top >> 1 | bottom | bottom >> 1) & squares_before(@size.width + 1 - x),
+    top: top_row,
+    bottom: bottom_row,
+    occupied: (top_row | top_row >> 1 | bottom_row | bottom_row >> 1)
+      & squares_before(@size.width + 1 - x),
     open: if 0 < y < @size.height {
       squares_before(@size.width - x) & ~u64(Int(x == 0))
     } else {

@@ -46,12 +46,12 @@ fn draw_table(world: World, screen: Screen) -> Text {
   for top in 0..world.size.height by down {
     text.add("│")
     for left in 0..world.size.width by across {
-      var patch = Patch {}
+      var tally = Tally {}
       for y in top..min(top + down, world.size.height) {
-        for x in left..min(left + across, world.size.width) { patch.add(world.ball_at(x, y)) }
+        for x in left..min(left + across, world.size.width) { tally.add(world.ball_at(x, y)) }
       }
 
-      text.add(patch.draw(empty: " ", is_shrunk: across * down > 1, screen.has_color))
+      text.add(tally.draw(empty: " ", is_shrunk: across * down > 1, screen.has_color))
     }
 
     text.add("│\n")
@@ -69,14 +69,14 @@ fn draw_heap(world: World, screen: Screen) -> Text {
 
   var map = "", in_use = 0
   for index in 0..characters {
-    var patch = Patch {}
+    var tally = Tally {}
     for address in index * per_character..min((index + 1) * per_character, capacity) {
       is_in_use = world.heap.is_in_use(u32(address))
-      patch.add(if is_in_use { unpack(world.heap.read(u32(address))).1 } else { none })
+      tally.add(if is_in_use { unpack(world.heap.read(u32(address))).1 } else { none })
     }
 
-    in_use += patch.balls()
-    map.add(patch.draw(empty: "_", is_shrunk: per_character > 1, screen.has_color))
+    in_use += tally.balls()
+    map.add(tally.draw(empty: "_", is_shrunk: per_character > 1, screen.has_color))
     if (index + 1) % per_row == 0 or index + 1 == characters { map.add("\n") }
   }
 
@@ -93,19 +93,19 @@ fn free_list(world: World) -> Text {
   "Free list: {top}{if addresses.size > shown { " …" } else { "" }}"
 }
 
-// The cells or blocks that one character stands for.
-type Patch { places: Int = 0, by_color: [Int; 4] = [0; 4], has_merged: Bool = false }
+// Counts the balls in the cells or blocks that one character stands for.
+type Tally { places: Int = 0, by_color: [Int; 4] = [0; 4], has_merged: Bool = false }
 
-fn Patch.add(edit self, place: Ball?) {
+fn Tally.add(edit self, place: Ball?) {
   @places += 1
   ball = place else return
   @by_color[Int(ball.color)] += 1
   if ball.cargo is not none { @has_merged = true }
 }
 
-fn Patch.balls(self) -> Int { @by_color.sum() }
+fn Tally.balls(self) -> Int { @by_color.sum() }
 
-fn Patch.draw(self, empty: Str, is_shrunk: Bool, has_color: Bool) -> Text {
+fn Tally.draw(self, empty: Str, is_shrunk: Bool, has_color: Bool) -> Text {
   if @balls() == 0 { return empty }
 
   glyph = if is_shrunk { shade(100 * @balls() / @places) } else if @has_merged { "@" } else { "o" }

@@ -32,7 +32,7 @@ test "balls are colored if the screen can show it" {
   expect picture.ends_with("\n\u{1b}[91mo\u{1b}[m\u{1b}[94m@\u{1b}[m_\n")
 }
 
-test "a shrunk table is shaded by how full each patch is" {
+test "a shrunk table is shaded by how full each part of it is" {
   world = rack.set_up(Plan { balls: 16, width: 8, height: 4, seed: 1 })
   expect draw_table(world, Screen { columns: 6, rows: 10 }).lines()
     == ["┌────┐", "│ ▓▒ │", "│▓██▒│", "└────┘"]
