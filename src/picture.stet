@@ -1,5 +1,5 @@
 // Draws the table and the heap as text.
-import ./ball { Ball, Color, unpack }
+import ./ball { Ball, Color }
 import ./stage { Stage }
 import ./world { World }
 
@@ -71,8 +71,7 @@ fn draw_heap(world: World, screen: Screen) -> Text {
   for index in 0..characters {
     var tally = Tally {}
     for address in index * per_character..min((index + 1) * per_character, capacity) {
-      is_in_use = world.heap.is_in_use(u32(address))
-      tally.add(if is_in_use { unpack(world.heap.read(u32(address))).1 } else { none })
+      tally.add(world.seat(u32(address))?.ball)
     }
 
     in_use += tally.balls()
