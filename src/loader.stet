@@ -1,4 +1,5 @@
-// Reads a snapshot a line at a time, and refuses the first line that makes it wrong.
+// Reads a snapshot from a file or standard input, a line at a time, and refuses the first line that
+// makes it wrong.
 import io
 import ./ball { Axis, Ball, Cargo, Color, Number, fuse_length, max_number }
 import ./heap { Address }
@@ -86,6 +87,12 @@ fn Loader.read(edit self, line: [u8]) fails Mistake {
     }
     :wants_ball_or_free(draft) if keyword == "free" => {
       read_free_list(edit words, edit draft)
+
+      // This search is here so that the compiler knows the draft is whole, and doesn't repeat it.
+      if draft.unnamed_block() is some(block) {
+        fail Mistake { reason: "block {block} has no ball, and isn't free" }
+      }
+
       self = :wants_nothing(draft)
     }
     else => fail Mistake { reason: "expected {@wanted()}" }
@@ -156,10 +163,6 @@ fn read_free_list(edit words: Words, edit draft: Draft) fails Mistake {
     for block in first..=last {
       draft.add_free(Address(block)) catch clash { fail used_twice(clash) }
     }
-  }
-
-  if draft.unnamed_block() is some(block) {
-    fail Mistake { reason: "block {block} has no ball, and isn't free" }
   }
 }
 
