@@ -44,8 +44,7 @@ fn direction_to(target: Int, from: Int) -> Direction {
 
 // Running back to the step where a run began gives exactly that start, even if the heap filled on
 // the way out. That's the law behind `--load saved --to 0`. A claim can't make calls that edit, so
-// the law is written as a function that makes both runs. It's here to be proved, and nothing calls
-// it.
+// the law is a function that makes both runs. It's only here to be proved, so nothing calls it.
 pub fn running_back_undoes_run(edit world: World, target: Int) {
   claim identical(world, old world)
   claim never panics

@@ -12,9 +12,8 @@ pub fn run<E>(edit world: World, steps: Int, watch: fn(World, Stage) fails E) ->
   claim if succeeds { identical(world, old world) and result.wrong_bytes == 0 }
   claim World.step(_, :backward) never failed
 
-  // The verdict is true of the heap that the caller is left with. Today that follows from "It comes
-  // back". It's a rule of its own, which would still have to hold if a trip could fail to come
-  // back.
+  // The verdict is true of the heap that the caller is left with. It follows from the first claim,
+  // but is a rule of its own. If the first ever said less, this would still forbid a false OK.
   claim if succeeds {
     (result.wrong_bytes == 0) == (world.heap.bytes() == (old world).heap.bytes())
   }
