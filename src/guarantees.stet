@@ -112,7 +112,6 @@ pub proof fn step_is_undone(before: World, after: World, direction: Direction) {
   }
 
   cuts = before.next_cuts(direction)
-  unfold after.follows(before, direction)
   prove after.next_cuts(back) == cuts
   layout_is_whole(before, cuts)
   sweep.sweep_is_undone(before.layout(cuts), direction)

@@ -50,6 +50,7 @@ proof fn seat_decides_block(a: World, b: World, block: Address) {
   require a.size == b.size, a.seat(block) == b.seat(block)
   claim a.heap.block(block) == b.heap.block(block)
 
+  // In both worlds, a block in use holds a packed ball whose cell is on the table.
   unfold is_seated(a.cells, a.heap, a.size)
   unfold is_seated(b.cells, b.heap, b.size)
   if a.heap.block(block) is some(contents) { unpacking_loses_nothing(contents) }

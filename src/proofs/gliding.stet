@@ -227,7 +227,6 @@ proof fn square_is_waiting(
   claim site.fits(world.size)
   claim strip.corners(bit) != 0 and shows(strip.corners(bit), world.patch(site))
 
-  unfold world.is_gliding(strip, direction, waiting)
   unfold strip.is_true()
   layout_has_square(world, strip.cuts, index)
 }

@@ -91,8 +91,6 @@ proof fn layout_is_everything(a: World, b: World, cuts: Cuts) {
     cell_is_in_layout(a, b, cuts, cell)
   }
 
-  unfold is_seated(b.cells, b.heap, b.size)
-
   // Every block in use is some cell's, so only the free list is left, and the layout has that.
   heap.is_only_its_blocks(a.heap, b.heap)
 }
