@@ -26,12 +26,12 @@ None.
 
 ## Other rules
 - The "spawn" of SPEC.md is a split: a new ball only ever comes out of a merged one.
-- `--balls` counts the balls in the rack. About half of them start out as merged pairs, which
-  `--seed` chooses, and the same options always give the same run.
+- About half of the rack's balls start out as merged pairs, which `--seed` chooses, and `--balls`
+  counts such a pair as one. The same options always give the same run.
 - The table has to be wide enough for the rack's whole triangle, even if its last row is short.
-- By default the heap has two blocks for each racked ball and one for a cue ball, so it can't fill.
-  The largest rack is already at the limit of `--blocks`, so its cue ball gets no block of its own.
-  That would only matter if all 8,000,000 started out merged.
+- By default the heap has two blocks for each racked ball, so it can't fill. The largest rack is
+  already at the limit of `--blocks`, so its cue ball gets no block of its own. That would only
+  matter if all 8,000,000 started out merged.
 - A step stops at the first split that finds no free block, even if a merge later in that step would
   have freed one.
 - A table takes 4 bytes of memory for each cell, so the largest needs 400 MB, and a step's time goes
@@ -42,7 +42,6 @@ None.
   rows, `--watch` shows only the top of each frame.
 - If standard output isn't a terminal, `--watch` prints every frame as plain text, without pauses.
   A terminal always gets the codes that move the cursor, so on one that can't, pipe the output.
-- If the reader of a pipe goes away, the command ends quietly with 141.
 - "too full for step N" has no commas in N on standard error, though the round trip's report has them.
 - If `--to` fills the heap and its output is lost too, it exits with 3 or 141, and not with 4.
 - A snapshot's numbers are decimal digits, and may have leading zeros. Only the step may have a minus

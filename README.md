@@ -1,33 +1,99 @@
 # A Heap That Runs Backwards
 
-`backspin` runs billiard balls on a reversible allocator. They bounce, merge and split, and then it
-runs them backward, with no undo log, and checks that every byte of the heap is as it began.
+`backspin` shows students of reversible computing that even memory management can run backward. It
+runs billiard balls on a table of square cells, and keeps each ball in a block of a small heap. Then
+it runs them backward, with no undo log, and checks that every byte of the heap is as it began.
 
-    stet release -o out/backspin              # builds it
+The balls begin in a triangle, which is called the **rack**. Each has a number and a color. When two
+of one color meet side by side, they merge: the lower number carries the higher as its
+**passenger**, and the passenger's block is freed. A merged ball has a **fuse**, which counts its
+steps from 0 to 14, round and round. When the fuse comes back to 0 and the ball has room, it splits,
+and the passenger gets a block again. So the heap is in constant use, and all of that has to be
+undone.
 
-    out/backspin                              # draws the start, the turning point and the return
+## Making a round trip
+Build the command with `stet release -o out/backspin`. This run racks six balls, takes 20 steps
+forward, and takes 20 steps back:
+
+    $ out/backspin --balls 6 --width 7 --height 4 --steps 20
+    The start, at step 0
+    ┌───────┐
+    │   @   │
+    │  o@o  │
+    │  @@   │
+    │       │
+    └───────┘
+    Heap: 6 of 12 in use. Free list: 6 → 7 → 8 …
+    @o@o@@______
+
+    The turning point, at step 20
+    ┌───────┐
+    │ o  @  │
+    │     @@│
+    │  @    │
+    │  o    │
+    └───────┘
+    Heap: 6 of 12 in use. Free list: 6 → 7 → 8 …
+    o@@o@@______
+
+    Back again, at step 0
+    ┌───────┐
+    │   @   │
+    │  o@o  │
+    │  @@   │
+    │       │
+    └───────┘
+    Heap: 6 of 12 in use. Free list: 6 → 7 → 8 …
+    @o@o@@______
+
+    Forward:  20 steps, with 3 splits and 3 merges.
+              15 of the heap's 196 bytes had changed.
+    Backward: 20 steps, by the inverse rules.
+    OK: all 196 bytes match the start, free list included.
+
+Each picture has the table, and under it the heap's blocks in order. An `o` is a single ball, an `@`
+is a merged pair and an `_` is a free block. The free list gives the blocks that will be handed out
+next. What's too large for the screen is shaded by how full it is.
+
+Here are some more runs to try, and `--help` lists the other options.
+
+    out/backspin                              # runs 100 balls for 200 steps each way
     out/backspin --watch                      # animates every step
     out/backspin --blocks 125                 # fills the heap, so it has to turn back early
     out/backspin --balls 100000 --steps 1000  # takes about 4 seconds
 
-`--help` lists the other options. In the pictures, `o` is a ball, `@` is a merged pair and `_` is a
-free block, and what's too large for the screen is shaded by how full it is. The first example ends:
+## How it works
+**The heap** (src/heap.stet) has blocks of 16 bytes, and its free list is a stack that's threaded
+through the free ones. Allocating pops a block of zeros, and freeing pushes one. Neither erases
+anything, so each undoes the other, and neither has a loop, so each takes constant time.
 
-    Forward:  200 steps, with 285 splits and 274 merges.
-              686 of the heap's 3,204 bytes had changed.
-    Backward: 200 steps, by the inverse rules.
-    OK: all 3,204 bytes match the start, free list included.
+**The rules** (src/rules.stet) cut the table into squares of 2 by 2 cells, and shift the cuts at
+each step. A ball heads into its square, so its position also gives its direction.
 
-A table, racked or loaded, has at most 100,000,000 cells, which is its width times its height. The
-default tables all fit.
+| In a square | What happens |
+|-|-|
+| One ball | A single ball rolls diagonally, and a merged one straight across or down |
+| Two single balls, head on | They turn through a right angle |
+| Two single balls of different colors, side by side | They glance off each other |
+| Two single balls of one color, side by side | They merge. The lower number carries the higher, whose block is cleared and freed |
+| A lone merged ball whose fuse comes back to 0 | It splits, and the passenger gets a new block |
+| Any other crowd | The balls slip past each other |
+| A cushion, at the table's edge | It turns balls back, and leaves no room to merge or split |
 
-It exits with 0 if the heap matches, even if it filled up, with 1 if it doesn't match, with 2 for
-options that can't work or a snapshot that can't be loaded, with 3 if output was lost, with 4 if a
-full heap stopped `--to`, and with 102 if memory runs out.
+**A step backward** (src/world.stet) applies the inverse rules, and meets the splits and merges in
+the opposite order, so each finds the very block that it needs on top of the stack. If a split finds
+the heap full, the part of the step that was done is run backward too, so a run stops at a whole
+step. Most squares take a fast path (src/glide.stet), and the rest a slow one (src/visit.stet).
+
+**A run** is a round trip (src/trip.stet) or goes one way (src/one_way.stet). src/main.stet reads
+the options and chooses the exit code, and src/limits.stet has the limits. A module's tests are
+beside it. Those in src/end_to_end/ run the whole command, and the scripts in test/ try it at full
+size.
 
 ## Saving a table, and running it back
-`--to STEP` runs one way, forward or backward, and prints the table as a snapshot. `--load FILE`
-starts from one, so another run, which can't have kept a log, takes it back to the rack:
+`--to STEP` runs one way, forward or backward, and prints the table and its heap as text, which is
+called a **snapshot**. `--load FILE` starts from a snapshot. So another run, which can't have kept a
+log, can take it back to the rack:
 
     $ out/backspin --balls 6 --width 7 --height 4 --to 0 > start.txt
     $ out/backspin --load start.txt --to 150 | tee saved.txt
@@ -49,13 +115,12 @@ starts from one, so another run, which can't have kept a log, takes it back to t
 | `step STEP` | -1000000000 to 1000000000, as for `--to` |
 | `blocks COUNT` | 1 to 16000000 |
 | `ball BLOCK COLUMN ROW NUMBER COLOR` | One line for each ball. Places count from 0 at the top left. The number is 0 to 16777215, and the color is `red`, `yellow`, `green` or `blue` |
-| … `PASSENGER AXIS FUSE` | A merged ball's line goes on with a higher number, `across` or `down`, and 0 to 14 |
+| … `PASSENGER AXIS FUSE` | A merged ball's line goes on with its passenger's higher number, the way that it rolls (`across` or `down`), and its fuse (0 to 14) |
 | `free BLOCK FIRST-LAST …` | Every free block, from the top of the stack down. A run has to rise |
 
 You can edit a snapshot to set up a collision. The balls may be in any order, and blank lines, extra
 spaces or tabs, CRLF and comments from `#` on are ignored. Each block has to be named exactly once,
-and no cell or number twice. A line has at most 200,000,000 bytes, counting any comment and its line
-ending. A wrong snapshot is refused, with the first line that makes it wrong.
+and no cell or number twice. A wrong snapshot is refused, with the first line that makes it wrong.
 
 - `--load -` reads standard input. Without `--to`, it makes the usual round trip from the snapshot.
 - `--to` with `--watch` shows frames instead of the snapshot.
@@ -63,17 +128,8 @@ ending. A wrong snapshot is refused, with the first line that makes it wrong.
   standard error.
 - `--load` can't be used with the rack's options, or `--to` with `--steps`.
 
-Whatever `--load` is given, the command takes at most about 2 GB of memory. It takes 16,000,000 balls
-on the largest table to come near that. A file with no line ends is refused after 200 MB.
-
-A file is refused if its size or modification time changes while it's being read. One that's replaced
-by a rename loads as the old one, so that's the safe way to update it. These changes can go unnoticed:
-
-- One that keeps the size and the time. The writer may put the old time back, or write through a
-  memory mapping, or write within one tick of the disk's clock after the last change (a few
-  milliseconds, or 2 seconds on FAT). A network disk may also report a change late.
-- One that was under way before the load began, and stalls or stays in one write until it's over.
-- Any change to standard input, even with `--load - < FILE`, or to a pipe or a device.
+src/snapshot.stet writes a snapshot. src/loader.stet reads its lines into a draft (src/draft.stet),
+which is a list of what has been read, and becomes a table once every block has been named.
 
 ## Spoiling the way back with a cue ball
 `--cue COLUMN,ROW` puts one more ball on the table, racked or loaded, before the run begins. Add one
@@ -105,125 +161,108 @@ list. After that it's like any other ball. Here it ends up as a passenger:
   passenger already has its number. So a table that was saved with a cue ball can't get a second,
   even for a round trip.
 
-## How it works
-**The heap** (src/heap.stet) has blocks of 16 bytes, and its free list is a stack that's threaded
-through the free ones. Allocating pops a block of zeros, and freeing pushes one. Neither erases
-anything, so each undoes the other, and neither has a loop, so each takes constant time.
-
-**The rules** (src/rules.stet) cut the table into squares of 2 by 2 cells, and shift the cuts at each
-step. A ball heads into its square, so its position also gives its direction.
-
-| In a square | What happens |
+## Exit codes and limits
+| Code | Meaning |
 |-|-|
-| One ball | A single ball rolls diagonally, and a merged one straight across or down |
-| Two single balls, head on | They turn through a right angle |
-| Two single balls of different colors, side by side | They glance off each other |
-| Two single balls of one color, side by side | They merge. The lower number carries the higher, whose block is cleared and freed |
-| A lone merged ball, on every 15th step of its life | It splits, and the passenger gets a new block |
-| Any other crowd | The balls slip past each other |
-| A cushion | It turns balls back, and leaves no room to merge or split |
+| 0 | The heap matched, even if it filled up on the way, or `--to` reached its step |
+| 1 | The heap didn't match |
+| 2 | The options can't work, or the snapshot can't be loaded |
+| 3 | Output was lost |
+| 4 | A full heap stopped `--to` |
+| 102 | Memory ran out |
+| 141 | The reader of a pipe went away, so the command ended quietly |
 
-**A step backward** (src/world.stet) applies the inverse rules, and meets the splits and merges in the
-opposite order, so each finds the very block that it needs on top of the stack. If a split finds the
-heap full, the part of the step that was done is run backward too, so a run stops at a whole step.
-Most squares take a fast path (src/glide.stet), and the rest a slow one (src/visit.stet).
+A table, racked or loaded, has at most 100,000,000 cells, which is its width times its height. The
+default tables all fit.
 
-**A snapshot** is written by src/snapshot.stet. src/loader.stet reads its lines into a draft
-(src/draft.stet), which becomes a table once every block has been named.
+A snapshot's line has at most 200,000,000 bytes, counting any comment and its line ending, so a file
+with no line ends is refused after 200 MB. Whatever `--load` is given, the command takes at most
+about 2 GB of memory. It takes 16,000,000 balls on the largest table to come near that.
+
+A file is refused if its size or modification time changes while it's being read. One that's
+replaced by a rename loads as the old one, so that's the safe way to update it. These changes can go
+unnoticed:
+
+- One that keeps the size and the time. The writer may put the old time back, or write through a
+  memory mapping, or write within one tick of the disk's clock after the last change (a few
+  milliseconds, or 2 seconds on FAT). A network disk may also report a change late.
+- One that was under way before the load began, and stalls or stays in one write until it's over.
+- Any change to standard input, even with `--load - < FILE`, or to a pipe or a device.
 
 ## What's proved
-The proofs cover what's done with a table. They leave out the two ends of a run: that it begins from
-the table that your options or snapshot describe, and that the pictures, snapshot and report show
-what happened. Those are only tested. The match between the code's rules and the list above is only
-tested too.
+`stet prove` checks these statements for every table and heap. The next section has all of their
+exceptions.
 
-**The allocator** (src/heap.stet)
-- Freeing a block that was just allocated restores the heap exactly, and so does allocating after a
-  free.
-- A block is taken back if, and only if, it's in use and cleared.
-- It never hands out a block that's in use, and only refuses when they all are.
+- **The allocator** (src/heap.stet). Allocating and freeing undo each other exactly, in either
+  order. A block is taken back if, and only if, it's in use and cleared. A block that's in use is
+  never handed out, and allocating only fails when they all are.
+- **One square** (src/laws.stet). The forward and backward rules undo each other, and both keep
+  every ball and its color. Away from the cushions, the forward rule keeps the momentum.
+- **A table** (src/guarantees.stet), racked or loaded. No two living balls share a block, and every
+  block in use belongs to a ball. A table keeps no history, since its size, the number of the step
+  and the heap's bytes decide all of it. None has more than 100,000,000 cells, and a rack with the
+  default width and height is never refused as too large.
+- **A step** (src/world.stet). It always ends, and gives the same table as applying the rules to
+  each square in turn (src/sweep.stet). It never loses a ball, makes one up or changes its color. It
+  fails only if a split would find the heap full, and then it changes nothing. The opposite step
+  never finds the heap full, and restores every cell, every block and the free list.
+- **A round trip** (src/trip.stet, src/main.stet). It takes the steps that were asked for, unless
+  the heap fills, and comes back to exactly where it began by as many steps backward, turning only
+  once. Its verdict comes from comparing every byte of the heap with the start. Once the report is
+  printed, the command exits with 0. Only `--help` and `--to` exit with 0 without a report.
+- **A one-way run** (src/one_way.stet, src/main.stet). It takes whole steps toward the one that was
+  asked for, and only stops short if the next would find the heap full. A run that stopped short
+  never exits with 0. Running back to the step where a run began gives exactly that start, even if
+  the heap filled.
+- **Loading** (src/loader.stet, src/draft.stet, src/main.stet). The command only reads input through
+  the library's reader of lines, with a limit of at most 200,000,000 bytes. No line, whatever its
+  bytes, makes the loader panic or loop forever. No two balls in a draft have one number, passengers
+  included. A complete draft that describes a table builds that very table, to the last byte.
+- **The cue ball** (src/cue.stet, src/main.stet). The command tries to place one just when `--cue`
+  is given. It's placed if, and only if, its cell is on the table and empty, its number is unused
+  and a block is free, and otherwise nothing changes. It has the color, number, cell and block given
+  above. Every other ball keeps its cell and its block, the rest of the free list keeps its order,
+  and no number comes to be used twice.
 
-**One square** (src/laws.stet)
-- The forward and backward rules undo each other, and both keep every ball and its color. Away from
-  the cushions, the forward rule keeps the momentum.
+Two things that are proved are still checked as the program runs. A round trip compares the bytes,
+though a run with `--to` has no such check. And each time that a ball is moved or drawn on the
+table, its block has to name the cell that it's in.
 
-**The whole table** (src/guarantees.stet), for any table, balls and heap
-- No two living balls share a block, and every block in use belongs to a ball on the table.
-- A step, fast path and all, is the same as applying the rules to each square in turn
-  (src/sweep.stet). It fails only if a split would find the heap full, and then it changes nothing.
-  It always ends, and never panics unless the number of the step would overflow.
-- After a step, the opposite step never finds the heap full, and restores every cell, every block
-  and the free list.
-- A step never loses a ball, makes one up or changes its color.
-- No table of more than 100,000,000 cells is ever made, and a rack with the default width and height
-  is never refused as too large.
-- The table keeps no history: its size, the number of the step and the heap's bytes decide all of
-  it. That no other code keeps a log is only tested.
-
-**A round trip** (src/trip.stet, src/main.stet), unless it's cut short by lost output or a panic
-- It takes the steps that were asked for, and only turns back early if a step found the heap full.
-- It turns once, and comes back to exactly where it began, by as many steps backward.
-- The verdict comes from comparing every byte of the heap with the start, free list included.
-- Once the report is printed, the command exits with 0 if those bytes matched, and otherwise with 1.
-  Only `--help` and `--to` exit with 0 without a report.
-
-**A one-way run** (the same files), with the same exceptions
-- It takes whole steps toward the one that was asked for, and only stops short if the next would find
-  the heap full.
-- It exits with 0 if it got there, and otherwise with 4. Only part of that is proved: a run that
-  stopped short never exits with 0.
-- Running a table back to the step where its run began gives exactly that start, even if the heap
-  filled. Saving and loading it on the way is only tested.
-
-**Loading** (src/loader.stet, src/draft.stet, src/main.stet)
-- The command only reads input through the library's reader of lines, and always gives it a limit of
-  at most 200,000,000 bytes. That the reader keeps to it is only tested (test/long_lines.sh).
-- No lines, whatever their bytes, make the loader panic or loop forever. Reading the file and cutting
-  it into lines is only tested.
-- All that's proved of the whole table holds for a loaded one, so no block is shared or lost.
-- No two loaded balls have one number, passengers included. That's proved of the draft, which is the
-  loader's list of what it has read, but only tested of the table that the loader returns.
-- A printed snapshot loads as exactly the table that was printed. It's proved that the right draft
-  builds that table, to the last byte. That the text is accepted and gives that draft is only tested.
-
-**The cue ball** (src/cue.stet, src/main.stet), for any table
-- It's placed if, and only if, its cell is on the table and empty, its number is unused and a block
-  is free. Otherwise nothing changes. Placing it never panics.
-- It's a single red ball with the number 16777215, in that cell and in the block that was on top of
-  the free list.
-- Every other ball stays as it was, in its cell and its block, and the rest of the free list keeps
-  its order. If no two balls had one number, no two do afterward.
-- Setting up a table places one if `--cue` was given, and otherwise none.
-
-The proofs don't rule out running out of memory, or a panic in the rack, the pictures, the writing of
-a snapshot or the round trip's own code.
-
-## What's also checked on each run
-These are proved to pass, and the program still checks them.
-- That a round trip comes back to the same bytes. A run with `--to` has no such check.
-- That a ball's block names the cell that the ball is in, each time that it's moved or drawn on the
-  table.
-
-## What's only tested
-- That the rules are the ones in the table above. The simulation is compared after each step with a
-  plain model that shares no logic with it (src/model.tests).
-- That memory doesn't grow with the steps. The trip, the command and `--to` each run 50,000 steps
-  each way under a limit that's too small for a log of one byte a step. With `--watch` the command
-  runs 2,000, which shows that no frames are kept. That's all on a table of 9 balls.
-- That a printed snapshot loads as the same table and runs back to its start, on generated racks and
-  with 100,000 balls. The largest rack's is loaded and printed again, and so are the longest free
-  list (test/snapshots.sh) and a full heap on the largest table (test/largest_snapshot.sh).
-- Which texts are accepted or refused, and the line and the reason that are given.
-- That a file that changes during the load is refused, and one that's replaced by a rename isn't. The
-  change is tried before each of the load's file operations in turn.
-- The default heap's extra block for a cue ball (test/cue.sh has the largest racks), and the reason
-  that's given when one is refused.
-- That the fast path takes every square that has no cushion, split or merge.
-- That each frame of `--watch` fits its window, so that nothing scrolls.
-- The rack, the pictures, the report's words and counts, and exit codes 2, 3, 4 and 141.
-- That allocating and freeing take constant time. Three million calls on a heap of a million blocks
-  have 5 seconds, which rules out a search, but not a slight growth.
-- The speed, by test/full_size.sh and test/snapshots.sh, with loose limits.
+## Where the proofs stop
+The statements about a run hold unless it's cut short by lost output or a panic, which is a crash.
+It's proved that placing the cue ball never panics, and that a step doesn't unless its number would
+overflow. Nothing rules out running out of memory, or a panic in the rack, the pictures, the writing
+of a snapshot or the round trip's own code.
 
 The bound of 2 GB on `--load` is neither proved nor tested. It was measured by hand, on the largest
 snapshots and the longest lines.
+
+Everything in this list is **only tested**, by `stet test --scripts`.
+
+- **The rules.** To check that they're the ones in the table above, the simulation is compared after
+  each step with a plain model that shares no logic with it (src/model.tests).
+- **The two ends of a run.** Tests check that it begins from the table that your options or snapshot
+  describe, and that the pictures, the snapshot and the report's words and counts show what
+  happened. They also check that each frame of `--watch` fits its window, so that nothing scrolls.
+- **Exit code 1.** A real trip never has a mismatch, so the proofs would pass even if the command
+  exited with 0 for one. That it exits with 1 rests on the test "a mismatch is reported, and exits
+  with 1" in src/main.tests, which gives the command a trip that goes wrong.
+- **The other exit codes.** Tests cover 2, 3, 4 and 141, and the 0 of a one-way run that gets there.
+- **Saving and loading.** The proofs don't say that a printed snapshot is accepted and gives the
+  right draft, or that the loader's table has distinct numbers as its draft does. Tests load
+  snapshots of generated racks and of 100,000 balls, and run them back to their start. They also
+  load and print the largest rack, the longest free list (test/snapshots.sh) and a full heap on the
+  largest table (test/largest_snapshot.sh).
+- **Reading a file.** Tests cover cutting it into lines, the reader's keeping to its limit
+  (test/long_lines.sh), which texts are refused, and the line and the reason that are given. They
+  check that a file that changes during the load is refused, and that one that's replaced by a
+  rename isn't, with the change coming before each of the load's file operations in turn.
+- **The cue ball.** Tests cover the default heap's extra block (test/cue.sh has the largest racks),
+  and the reason that's given for a refusal.
+- **That no code outside the table keeps a log.** The trip, the command and `--to` each run 50,000
+  steps each way under a memory limit that's too small for a log of one byte a step. With `--watch`
+  the command runs 2,000, which shows that no frames are kept. That's all on a table of 9 balls.
+- **Speed.** Three million calls to allocate or free, on a heap of a million blocks, have 5 seconds.
+  That rules out a search, but not a slight growth in their time. Another test checks that the fast
+  path takes every square that has no cushion, split or merge. test/full_size.sh and
+  test/snapshots.sh time large runs, with loose limits.
